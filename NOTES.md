@@ -1,0 +1,15 @@
+# Notes
+
+## Open questions
+- **What does a restart do to a ramp?** SPEC.md only says that the magnet's current survives. Here a restart is a power cut: the ramp is dropped, the heater goes off, the switch closes on the current that was last saved, and the output comes back at 0 A.
+- **May a ramp go faster while the magnet is disconnected?** Real supplies allow it. SPEC.md says that no ramp exceeds its band's rate, so here it doesn't.
+- **How close is a match?** SPEC.md gives no tolerance, so the currents have to be equal, to the milliamp.
+- **Which magnet is it?** SPEC.md gives no numbers. Ours are invented, for a 3 T magnet of one polarity.
+
+## Rules that must always hold
+1. The heater never turns on unless the supply's current matches the magnet's.
+2. No ramp is ever faster than the limit of the band that it's in.
+3. No ramp starts with too little helium to finish. One that starts reaches its target without a quench, unless someone stops it.
+4. While the switch is closed, nothing but a quench changes the magnet's current.
+5. A restart never changes the magnet's current, and never loses a current that a poll has shown.
+6. A quench always leaves a record, which polls show until someone acknowledges it.
