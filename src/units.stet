@@ -1,0 +1,14 @@
+// The quantities that the supply works in. All are exact, so that two currents can be equal.
+
+pub type Amps = Decimal(3)
+pub type Tesla = Decimal(6)
+
+pub const max_current: Amps = 500
+
+pub type Current = Amps where 0 <= it <= max_current
+
+// The magnet makes 6 mT for each amp, which is 3 T at its full current.
+pub fn field(current: Current) -> Tesla { Tesla.units(6 * current.units) }
+
+expect field(500) == 3
+expect field(0.001) == 0.000006
