@@ -19,6 +19,14 @@ test "a new supply has no current" {
   })
 }
 
+test "a plan lists a leg for each band" {
+  with_server(() => {
+    expect send("ann", "PLAN 300")
+      == "OK seconds=800 legs=0.000>200.000@0.500,200.000>300.000@0.250"
+    expect send("ann", "PLAN 0") == "OK seconds=0 legs=none"
+  })
+}
+
 test "case, spaces, blank lines and CR LF make no difference" {
   with_server(() => {
     expect send("ann", "\n \r\n  status \r") == send("ann", "STATUS")

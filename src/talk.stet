@@ -34,6 +34,7 @@ pub fn handle_connection(edit connection: listener.Connection) {
 fn respond(request: Request) -> Text {
   match request {
     :status => replies.status(database.state().supply)
+    :plan(course) => replies.plan(database.state().supply, course)
   }
 }
 

@@ -6,6 +6,7 @@ pub type Tesla = Decimal(6)
 pub const max_current: Amps = 500
 
 pub type Current = Amps where 0 <= it <= max_current
+pub type Rate = Amps where it > 0  // the change in one second
 
 // The magnet makes 6 mT for each amp, which is 3 T at its full current.
 pub fn field(current: Current) -> Tesla { Tesla.units(6 * current.units) }

@@ -1,0 +1,21 @@
+test "a course has a target, and may have a rate" {
+  expect parse("PLAN 500") == :plan(Course { target: 500 })
+  expect parse("plan 0.001 .25") == :plan(Course { target: 0.001, max_rate: 0.25 })
+}
+
+test "a current is never rounded or brought into range" {
+  word = each("-0.001", "500.001", "1.0005", "1e30", "99999999999999999999", "nan", "5A", ".")
+  expect parse("PLAN {word}") fails :bad_current
+}
+
+test "a rate has to be more than zero" {
+  expect parse("PLAN 1 {each("0", "-1", "0.0001", "fast")}") fails :bad_rate
+}
+
+test "a known command with the wrong arguments isn't an unknown one" {
+  expect parse(each("STATUS 1", "PLAN", "PLAN 1 2 3")) fails :usage
+}
+
+test "no line makes the parser panic" (line: List<u8>) {
+  _ = parse(line) catch _ {}
+}
