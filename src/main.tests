@@ -1,5 +1,6 @@
 // These tests run the real main on a simulated network, disk and clock.
-import server/scenarios { checkpoint, send_sigterm, write_bytes }
+import tasks
+import server/scenarios { checkpoint, send_sigterm, set_disk_fault, write_bytes }
 
 with scenarios
 
@@ -15,7 +16,7 @@ fn send(connection: Str, request: Str) -> Text {
 
 test "a new supply has no current" {
   with_server(() => {
-    expect send("ann", "STATUS") == "OK output=0.000 magnet=0.000 field=0.000000"
+    expect send("ann", "STATUS") == "OK state=holding output=0.000 magnet=0.000 field=0.000000"
   })
 }
 
@@ -24,6 +25,37 @@ test "a plan lists a leg for each band" {
     expect send("ann", "PLAN 300")
       == "OK seconds=800 legs=0.000>200.000@0.500,200.000>300.000@0.250"
     expect send("ann", "PLAN 0") == "OK seconds=0 legs=none"
+  })
+}
+
+test "everyone sees the ramp that one engineer starts" {
+  with_server(() => {
+    expect send("ann", "RAMP 100").starts_with("OK seconds=200 ")
+    expect send("bob", "STATUS").starts_with("OK state=ramping ")
+    expect send("bob", "RAMP 5") == "ERR ramping a ramp is running, so wait for it or send HOLD"
+  })
+}
+
+test "when two engineers start ramps at once, only one runs" {
+  with_server(() => {
+    replies = simulate(only: [], () => tasks.map(["100", "200"], to => send(to, "RAMP {to}")))
+    expect replies.count(reply => reply.starts_with("ERR ramping ")) == 1
+
+    winner = if replies[0].starts_with("OK ") { "100" } else { "200" }
+    expect send("ann", "STATUS").contains(" target={winner}.000 ")
+  })
+}
+
+test "a command that can't be saved has no effect, and the ones behind it aren't run" {
+  with_server(() => {
+    set_disk_fault(:full)
+    reply = write_bytes("ann", "RAMP 100\nSTATUS\n", 10s)
+    expect reply.bytes() == "ERR not_saved the command couldn't be saved, and had no effect\n"
+    expect reply.is_closed()
+    expect send("bob", "STATUS").starts_with("OK state=holding ")
+
+    set_disk_fault(:ok)
+    expect send("bob", "RAMP 100").starts_with("OK ")
   })
 }
 

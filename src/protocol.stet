@@ -2,25 +2,39 @@
 import ./ramps { Course }
 import ./units { Amps, Current, Rate }
 
-pub type Request = status | plan(Course)
+const max_skip = 86_400
+
+type SkipSeconds = Int where 1 <= it <= max_skip
+
+pub type Request = query(Query) | command(Command)
+pub type Query = status | plan(Course)
+pub type Command = ramp(Course) | hold | skip(SkipSeconds)
 
 pub table BadLine | explanation: Str {
   unknown         | "there's no such command"
   usage           | "the command has the wrong arguments"
   bad_current     | "a current is 0 to 500 A, with three decimals at most"
   bad_rate        | "a rate is at least 0.001 A/s, with three decimals at most"
+  bad_seconds     | "a skip is 1 to 86400 whole seconds"
 }
 
 pub fn parse(line: [u8]) -> Request fails BadLine {
   text = (line.utf8() else fail BadLine.unknown).upper_ascii()
   match text.words().list() {
-    ["STATUS"] => :status
-    ["PLAN", target] => :plan(Course { target: parse_current(target) })
-    ["PLAN", target, rate] =>
-      :plan(Course { target: parse_current(target), max_rate: parse_rate(rate) })
-    ["STATUS" | "PLAN", ..] => fail BadLine.usage
+    ["STATUS"] => :query(:status)
+    ["PLAN", target] => :query(:plan(parse_course(target, none)))
+    ["PLAN", target, rate] => :query(:plan(parse_course(target, rate)))
+    ["RAMP", target] => :command(:ramp(parse_course(target, none)))
+    ["RAMP", target, rate] => :command(:ramp(parse_course(target, rate)))
+    ["HOLD"] => :command(:hold)
+    ["SKIP", seconds] => :command(:skip(parse_seconds(seconds)))
+    ["STATUS" | "PLAN" | "RAMP" | "HOLD" | "SKIP", ..] => fail BadLine.usage
     else => fail BadLine.unknown
   }
+}
+
+fn parse_course(target: Str, rate: Str?) -> Course {
+  Course { target: parse_current(target), max_rate: rate.map(word => parse_rate(word)) }
 }
 
 fn parse_current(word: Str) -> Current {
@@ -31,4 +45,9 @@ fn parse_current(word: Str) -> Current {
 fn parse_rate(word: Str) -> Rate {
   amps = Amps.read(word) else fail BadLine.bad_rate
   Rate.of(amps) else fail BadLine.bad_rate
+}
+
+fn parse_seconds(word: Str) -> SkipSeconds {
+  seconds = word.to_int() else fail BadLine.bad_seconds
+  SkipSeconds.of(seconds) else fail BadLine.bad_seconds
 }

@@ -1,6 +1,6 @@
 test "a course has a target, and may have a rate" {
-  expect parse("PLAN 500") == :plan(Course { target: 500 })
-  expect parse("plan 0.001 .25") == :plan(Course { target: 0.001, max_rate: 0.25 })
+  expect parse("PLAN 500") == :query(:plan(Course { target: 500 }))
+  expect parse("ramp 0.001 .25") == :command(:ramp(Course { target: 0.001, max_rate: 0.25 }))
 }
 
 test "a current is never rounded or brought into range" {
@@ -12,8 +12,13 @@ test "a rate has to be more than zero" {
   expect parse("PLAN 1 {each("0", "-1", "0.0001", "fast")}") fails :bad_rate
 }
 
+test "a skip is a day at most" {
+  expect parse("SKIP 86400") == :command(:skip(86_400))
+  expect parse("SKIP {each("0", "-1", "86401", "1.5")}") fails :bad_seconds
+}
+
 test "a known command with the wrong arguments isn't an unknown one" {
-  expect parse(each("STATUS 1", "PLAN", "PLAN 1 2 3")) fails :usage
+  expect parse(each("STATUS 1", "PLAN", "PLAN 1 2 3", "RAMP", "HOLD 1", "SKIP")) fails :usage
 }
 
 test "no line makes the parser panic" (line: List<u8>) {

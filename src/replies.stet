@@ -1,10 +1,24 @@
 // Words the replies, each of which is one line.
 import ./ramps { Course }
-import ./supply { Supply }
+import ./supply { Ramp, Supply }
 import ./units
 
 pub fn status(supply: Supply) -> Text {
-  "OK output={supply.output} magnet={supply.magnet} field={units.field(supply.magnet)}"
+  match supply.ramp {
+    some(ramp) => "OK state=ramping {readings(supply)} {progress(supply, ramp)}"
+    none => "OK state=holding {readings(supply)}"
+  }
+}
+
+fn readings(supply: Supply) -> Text {
+  "output={supply.output} magnet={supply.magnet} field={units.field(supply.magnet)}"
+}
+
+// Progress goes by time, since the last amps of a rising ramp are the slowest.
+fn progress(supply: Supply, ramp: Ramp) -> Text {
+  total = ramp.course.seconds(ramp.start)
+  remaining = ramp.course.seconds(supply.output)
+  "target={ramp.course.target} remaining={remaining} progress={100 * (total - remaining) / total}%"
 }
 
 // Describes the ramp that would follow this course from where the supply is now.
@@ -15,3 +29,11 @@ pub fn plan(supply: Supply, course: Course) -> Text {
 }
 
 pub fn refusal(name: Str, explanation: Str) -> Text { "ERR {name} {explanation}" }
+
+pub fn not_saved(had_no_effect: Bool) -> Text {
+  if had_no_effect {
+    refusal("not_saved", "the command couldn't be saved, and had no effect")
+  } else {
+    refusal("unconfirmed", "the command may or may not have been saved, so check with STATUS")
+  }
+}

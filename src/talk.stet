@@ -1,7 +1,11 @@
 // Handles one connection: it reads each line, carries it out, and sends the reply.
+import error
 import net
 import server/listener
+import server/rules
+import ./commands
 import ./protocol { Request }
+import ./refusal { Refusal }
 import ./replies
 import ./state { database }
 
@@ -27,14 +31,28 @@ pub fn handle_connection(edit connection: listener.Connection) {
       continue
     }
 
-    connection.send("{respond(request)}\n")
+    reply = respond(request) catch e {
+      match e {
+        Refusal(reason) => replies.refusal(reason.name, reason.explanation)
+        error.Error(failure) => {
+          Log.line("can't save a command: {failure}")
+
+          // The client's later commands may depend on this one, so they aren't run.
+          return connection.send("{replies.not_saved(failure.had_no_effect())}\n")
+        }
+      }
+    }
+
+    connection.send("{reply}\n")
   }
 }
 
+// A query sees only what's on disk, and a command gets its reply only once it's there.
 fn respond(request: Request) -> Text {
   match request {
-    :status => replies.status(database.state().supply)
-    :plan(course) => replies.plan(database.state().supply, course)
+    :query(query) => commands.answer(database.state().supply, query)
+    :command(command) =>
+      database.change(rules.no_caller(), (state, _) => commands.run(edit state.supply, command))
   }
 }
 

@@ -1,0 +1,25 @@
+// Carries out each request on a Supply, and returns its reply. Nothing here waits.
+import ./protocol { Command, Query }
+import ./refusal { Refusal }
+import ./replies
+import ./supply { Supply }
+
+pub fn answer(supply: Supply, query: Query) -> Text {
+  match query {
+    :status => replies.status(supply)
+    :plan(course) => replies.plan(supply, course)
+  }
+}
+
+pub fn run(edit supply: Supply, command: Command) -> Text fails Refusal {
+  match command {
+    :ramp(course) => {
+      supply.start_ramp(course)
+      return replies.plan(supply, course)
+    }
+    :hold => supply.hold()
+    :skip(seconds) => supply.advance(seconds)
+  }
+
+  replies.status(supply)
+}
