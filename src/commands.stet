@@ -18,6 +18,8 @@ pub fn run(edit supply: Supply, command: Command) -> Text fails Refusal {
       return replies.plan(supply, course)
     }
     :hold => supply.hold()
+    :heater_on => supply.heater_on()
+    :heater_off => supply.heater_off()
     :skip(seconds) => supply.advance(seconds)
   }
 

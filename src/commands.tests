@@ -44,3 +44,59 @@ test "a plan starts nothing" {
   _ = supply.send(["PLAN 300"])
   expect supply == Supply()
 }
+
+// ## The switch
+
+// A magnet that carries this current by itself, with the supply run down to zero.
+fn persistent_at(amps: Str) -> Supply {
+  var supply = Supply()
+  _ = supply.send(["HEATER ON", "SKIP 30", "RAMP {amps}", "SKIP 3000"])
+  _ = supply.send(["HEATER OFF", "SKIP 60", "RAMP 0", "SKIP 3000"])
+  supply
+}
+
+test "the current goes on circulating once the supply has run down" {
+  var supply = persistent_at("500")
+  expect shows(
+    supply.send(["SKIP 86400"]),
+    "output=0.000 magnet=500.000 field=3.000000 switch=closed",
+  )
+}
+
+test "the heater is refused until the currents match to the milliamp" {
+  var supply = persistent_at("250")
+  _ = supply.send(["RAMP {each("0", "249.999", "250.001")}", "SKIP 3000"])
+  expect supply.send(["HEATER ON"]) fails Refusal.mismatch
+  expect shows(supply.send(["RAMP 250", "SKIP 3000", "HEATER ON"]), "heater=on switch=warming")
+  expect shows(supply.send(["SKIP 30", "RAMP 100", "SKIP 3000"]), "output=100.000 magnet=100.000")
+}
+
+test "the heater is refused while a ramp is only passing the magnet's current" {
+  var supply = persistent_at("100")
+  expect shows(supply.send(["RAMP 150", "SKIP 200"]), "output=100.000 magnet=100.000")
+  expect supply.send(["HEATER ON"]) fails Refusal.ramping
+}
+
+test "a ramp has to wait 30 s for the switch to open, and 60 s for it to close" {
+  var supply = Supply()
+  expect shows(supply.send(["HEATER ON", "SKIP 29"]), "state=settling switch=warming remaining=1")
+  expect supply.send(["RAMP 1"]) fails Refusal.settling
+  expect shows(supply.send(["SKIP 1"]), "state=holding switch=open")
+
+  expect shows(supply.send(["HEATER OFF", "SKIP 59"]), "heater=off switch=cooling remaining=1")
+  expect supply.send(["RAMP 1"]) fails Refusal.settling
+  expect shows(supply.send(["SKIP 1"]), "state=holding switch=closed")
+}
+
+test "the heater stays on through a ramp" {
+  var supply = Supply()
+  expect shows(supply.send(["HEATER ON", "SKIP 30", "RAMP 10", "HEATER ON"]), "switch=open")
+  expect supply.send(["HEATER OFF"]) fails Refusal.ramping
+}
+
+test "repeating a heater command doesn't start the wait again, but reversing it does" {
+  var supply = Supply()
+  expect shows(supply.send(["HEATER ON", "SKIP 10", "HEATER ON"]), "remaining=20")
+  expect shows(supply.send(["HEATER OFF", "SKIP 10", "HEATER OFF"]), "remaining=50")
+  expect shows(supply.send(["HEATER ON"]), "remaining=30")
+}

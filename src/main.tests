@@ -16,7 +16,8 @@ fn send(connection: Str, request: Str) -> Text {
 
 test "a new supply has no current" {
   with_server(() => {
-    expect send("ann", "STATUS") == "OK state=holding output=0.000 magnet=0.000 field=0.000000"
+    expect send("ann", "STATUS")
+      == "OK state=holding output=0.000 magnet=0.000 field=0.000000 heater=off switch=closed"
   })
 }
 
@@ -43,6 +44,15 @@ test "when two engineers start ramps at once, only one runs" {
 
     winner = if replies[0].starts_with("OK ") { "100" } else { "200" }
     expect send("ann", "STATUS").contains(" target={winner}.000 ")
+  })
+}
+
+test "when one engineer heats the switch as another starts a ramp, one of them is refused" {
+  with_server(() => {
+    replies =
+      simulate(only: [], () => tasks.map(["HEATER ON", "RAMP 100"], line => send(line, line)))
+    outcome = replies.map(reply => reply.words().get(1) else "")
+    expect outcome == ["state=settling", "settling"] or outcome == ["ramping", "seconds=200"]
   })
 }
 

@@ -18,7 +18,9 @@ test "a skip is a day at most" {
 }
 
 test "a known command with the wrong arguments isn't an unknown one" {
-  expect parse(each("STATUS 1", "PLAN", "PLAN 1 2 3", "RAMP", "HOLD 1", "SKIP")) fails :usage
+  expect parse(
+    each("STATUS 1", "PLAN", "PLAN 1 2 3", "RAMP", "HOLD 1", "HEATER", "HEATER 1", "SKIP")
+  ) fails :usage
 }
 
 test "no line makes the parser panic" (line: List<u8>) {

@@ -1,17 +1,30 @@
 // Words the replies, each of which is one line.
 import ./ramps { Course }
 import ./supply { Ramp, Supply }
+import ./switch { Switch }
 import ./units
 
 pub fn status(supply: Supply) -> Text {
-  match supply.ramp {
-    some(ramp) => "OK state=ramping {readings(supply)} {progress(supply, ramp)}"
-    none => "OK state=holding {readings(supply)}"
+  if supply.ramp is some(ramp) {
+    "OK state=ramping {readings(supply)} {progress(supply, ramp)}"
+  } else if supply.switch.seconds_to_settle() is some(seconds) {
+    "OK state=settling {readings(supply)} remaining={seconds}"
+  } else {
+    "OK state=holding {readings(supply)}"
   }
 }
 
 fn readings(supply: Supply) -> Text {
-  "output={supply.output} magnet={supply.magnet} field={units.field(supply.magnet)}"
+  currents = "output={supply.output} magnet={supply.magnet} field={units.field(supply.magnet)}"
+  heater = if supply.switch.is_heated() { "on" } else { "off" }
+  "{currents} heater={heater} switch={switch_name(supply.switch)}"
+}
+
+table switch_name(switch: Switch) -> Str {
+  :closed     => "closed"
+  :warming(_) => "warming"
+  :open       => "open"
+  :cooling(_) => "cooling"
 }
 
 // Progress goes by time, since the last amps of a rising ramp are the slowest.

@@ -3,6 +3,7 @@
 import server/store
 import ./ramps { Course }
 import ./refusal { Refusal }
+import ./switch { Switch }
 import ./units { Current }
 
 // A ramp that is running. Its start is only kept to show its progress.
@@ -11,23 +12,57 @@ pub data Ramp { start: Current, course: Course }
 pub type Supply {
   pub readonly output: Current = 0,  // what the supply drives through its leads
   pub readonly magnet: Current = 0,  // what flows in the coil
+  pub readonly switch: Switch = :closed,
   pub readonly ramp: Ramp? = none,
 }
-  // A ramp ends as soon as it arrives.
-  claim if @ramp is some(running) { @output != running.course.target }
+  // **Matching.** Unless the switch is fully closed, the two currents are the same.
+  claim @switch is :closed or @output == @magnet
+
+  // A ramp ends as soon as it arrives, and never runs while the switch is warming or cooling.
+  claim if @ramp is some(running) {
+    @output != running.course.target and @switch is :closed | :open
+  }
 
 pub Supply is store.Row
 
 pub fn Supply.new() -> Supply { Supply {} }
 
+// ## The heater
+
+pub fn Supply.heater_on(edit self) fails Refusal {
+  // **The interlock.** The heater turns on exactly when the currents match and aren't moving.
+  claim succeeds == (old @switch.is_heated() or (old @output == old @magnet and old @ramp is none))
+  claim if succeeds { @switch is :warming(_) | :open } else { @switch == old @switch }
+
+  // It never brings the currents together by changing one of them.
+  claim self == Supply { ..old self, switch: @switch }
+
+  if @switch.is_heated() { return }
+  if @ramp is not none { fail Refusal.ramping }
+  if @output != @magnet { fail Refusal.mismatch }
+  @switch = @switch.heated()
+}
+
+pub fn Supply.heater_off(edit self) fails Refusal {
+  claim succeeds == (not old @switch.is_heated() or old @ramp is none)
+  claim if succeeds { @switch is :cooling(_) | :closed } else { @switch == old @switch }
+  claim self == Supply { ..old self, switch: @switch }
+
+  if not @switch.is_heated() { return }
+  if @ramp is not none { fail Refusal.ramping }
+  @switch = @switch.unheated()
+}
+
 // ## Ramps
 
 pub fn Supply.ramp_refusal(self) -> Refusal? {
-  if @ramp is not none { :ramping } else { none }
+  if @ramp is not none { return :ramping }
+  if @switch.seconds_to_settle() is not none { return :settling }
+  none
 }
 
 pub fn Supply.start_ramp(edit self, course: Course) fails Refusal {
-  claim succeeds == (old @ramp is none)
+  claim succeeds == (old @ramp is none and old @switch is :closed | :open)
   claim if fails { self == old self }
   claim self == Supply { ..old self, ramp: @ramp }
   claim if succeeds and @output != course.target { @ramp?.course == course }
@@ -53,10 +88,17 @@ pub fn Supply.advance(edit self, seconds: Size) {
 fn Supply.tick(edit self) {
   // **Speed.** The output only moves in a ramp, and never faster than its band allows.
   claim ramps.obeys_limits(old @output, @output)
+  claim ramps.obeys_limits(old @magnet, @magnet)
   claim if old @ramp is none { @output == old @output }
+
+  // **Persistence.** Behind a closed switch, the magnet keeps its current whatever the output does.
+  claim if old @switch is :closed { @magnet == old @magnet and @switch is :closed }
 
   if @ramp is some(running) {
     @output = running.course.step(@output)
+    if @switch is :open { @magnet = @output }
     if @output == running.course.target { @ramp = none }
   }
+
+  @switch = @switch.after_a_second()
 }
