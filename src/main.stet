@@ -4,6 +4,7 @@ import net
 import system
 import tasks
 import server/listener
+import server/rules
 import server/saved_state
 import ./state { database }
 import ./talk
@@ -12,6 +13,14 @@ import ./talk
 data Options is cli.Cli {
   listen: net.Address,  // where clients connect
   data: cli.File?,      // the folder that remembers the magnet (data by default)
+}
+
+// This is saved before anyone can connect, so nobody sees the last run's output or heater.
+fn restart_supply() {
+  database.change(rules.no_caller(), (state, tx) => {
+    tx.allow_when_full()
+    state.supply.restart()
+  })
 }
 
 fn run_listener(address: net.Address) {
@@ -33,6 +42,7 @@ fn main() {
   options = cli.read<Options>("magnet-supply")
   folder: Path = options.data?.path() else "data"
   with saved_state.Store = database.open_in(folder) {
+    restart_supply()
     database.upkeep().run(() => run_listener(options.listen))
   }
 }

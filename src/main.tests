@@ -1,6 +1,8 @@
 // These tests run the real main on a simulated network, disk and clock.
 import tasks
-import server/scenarios { checkpoint, send_sigterm, set_disk_fault, write_bytes }
+import server/scenarios {
+  checkpoint, kill, power_loss, send_sigterm, set_disk_fault, start, write_bytes,
+}
 
 with scenarios
 
@@ -104,5 +106,69 @@ test "a shutdown doesn't wait for an idle client" {
     send_sigterm()
     expect since.exit_codes() == [0]
     expect checkpoint().at - since.at < 1000
+  })
+}
+
+// ## Restarts
+
+fn rehearse(requests: [Str]) {
+  for request in requests { expect send("setup", request).starts_with("OK ") }
+}
+
+// Returns the value of one of a reply's `name=value` words.
+fn reading(reply: Str, name: Str) -> Text? {
+  word = try reply.words().first_where(word => word.starts_with("{name}="))
+  word.trim_prefix("{name}=")
+}
+
+type Stop = shutdown | crash | power_failure
+
+fn restart_after(stop: Stop) {
+  match stop {
+    :shutdown => send_sigterm()
+    :crash => kill()
+    :power_failure => power_loss()
+  }
+
+  start([])
+}
+
+test "the magnet's current survives a restart, and the heater needs a match again" {
+  with_server(() => {
+    rehearse(["HEATER ON", "SKIP 30", "RAMP 321.123", "SKIP 3000", "HEATER OFF", "SKIP 60"])
+    restart_after(each(Stop.all))
+
+    expect send("ann", "STATUS").contains(" output=0.000 magnet=321.123 ")
+    expect send("ann", "HEATER ON").starts_with("ERR mismatch ")
+    for request in ["RAMP 321.123", "SKIP 3000"] { expect send("ann", request).starts_with("OK ") }
+    expect reading(send("ann", "HEATER ON"), "heater") == "on"
+  })
+}
+
+test "a restart in the middle of a ramp traps the current that the last poll showed" {
+  with_server(() => {
+    rehearse(["HEATER ON", "SKIP 30", "RAMP 300", "SKIP 101"])
+    expect reading(send("ann", "STATUS"), "magnet") == "50.500"
+    restart_after(each(Stop.all))
+
+    status = send("bob", "SKIP 100")
+    expect status.starts_with("OK state=holding output=0.000 magnet=50.500 ")
+    expect status.contains(" heater=off switch=closed")
+  })
+}
+
+// This runs many times, each with a different fault inside `simulate`: a crash, a power loss, a
+// full disk or a failed sync, at each write and sync in turn.
+test "whatever fails, a current that was confirmed or polled is never lost" {
+  with_server(() => {
+    rehearse(["HEATER ON", "SKIP 30", "RAMP 300", "SKIP 100"])
+    (confirmed, polled) = simulate(() => {
+      tasks.all(() => send("ann", "SKIP 100"), () => send("bob", "STATUS"))
+    })
+
+    restart_after(:power_failure)
+    magnet = reading(send("cy", "STATUS"), "magnet")
+    was_shown = [confirmed, polled].any(reply => reading(reply, "magnet") == "100.000")
+    expect magnet == "100.000" or (magnet == "50.000" and not was_shown)
   })
 }

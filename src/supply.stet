@@ -27,6 +27,16 @@ pub Supply is store.Row
 
 pub fn Supply.new() -> Supply { Supply {} }
 
+// Leaves things as a power cut does. The switch has closed on whatever the magnet was carrying, and
+// the supply comes back with no output.
+pub fn Supply.restart(edit self) {
+  claim self == Supply { ..old self, output: 0, switch: :closed, ramp: none }
+
+  @ramp = none
+  @switch = :closed
+  @output = 0
+}
+
 // ## The heater
 
 pub fn Supply.heater_on(edit self) fails Refusal {

@@ -32,6 +32,20 @@ expect_reply() {
 
 start_server
 expect_reply STATUS 'OK *output=0.000 magnet=0.000 *'
+for request in 'HEATER ON' 'SKIP 30' 'RAMP 500' 'SKIP 86400' 'HEATER OFF' 'SKIP 60'; do
+  expect_reply "$request" 'OK *'
+done
+
+code=0
+timeout 20 "$PROGRAM" --listen 127.0.0.1:0 || code=$?
+[ $code = 3 ] || fail "a second supply on the same magnet exited with $code"
+expect_reply STATUS 'OK *output=500.000 magnet=500.000 *'
+
+kill -9 "$pid"
+wait "$pid" 2> /dev/null || true
+start_server
+expect_reply STATUS 'OK *output=0.000 magnet=500.000 *'
+expect_reply 'HEATER ON' 'ERR mismatch *'
 
 kill "$pid"
 wait "$pid" || fail "the server didn't exit cleanly on SIGTERM"
