@@ -15,11 +15,12 @@ pub fn run(edit supply: Supply, command: Command) -> Text fails Refusal {
   match command {
     :ramp(course) => {
       supply.start_ramp(course)
-      return replies.plan(supply, course)
+      return replies.ramp_started(supply, course)
     }
     :hold => supply.hold()
     :heater_on => supply.heater_on()
     :heater_off => supply.heater_off()
+    :fill => supply.fill()
     :skip(seconds) => supply.advance(seconds)
   }
 

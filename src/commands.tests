@@ -100,3 +100,40 @@ test "repeating a heater command doesn't start the wait again, but reversing it 
   expect shows(supply.send(["HEATER OFF", "SKIP 10", "HEATER OFF"]), "remaining=50")
   expect shows(supply.send(["HEATER ON"]), "remaining=30")
 }
+
+// ## Helium
+
+test "a ramp boils what its plan said, and more with the magnet connected" {
+  var supply = Supply()
+  expect shows(supply.send(["PLAN 500"]), "helium_needed=15.000")
+  expect shows(supply.send(["HEATER ON", "SKIP 30"]), "helium=999.700")
+  expect shows(supply.send(["RAMP 500"]), "helium_needed=90.000")
+  expect shows(supply.send(["SKIP 3000"]), "magnet=500.000 helium=909.700")
+}
+
+test "a ramp may end on the reserve exactly, but not below it" {
+  var supply = Supply()
+  expect shows(supply.send(["HEATER ON", "SKIP 49400"]), "helium=506.000")
+  expect shows(supply.send(["PLAN 100.001"]), "helium_needed=6.030 refusal=low_helium")
+  expect supply.send(["RAMP 100.001"]) fails Refusal.low_helium
+  expect shows(supply.send(["RAMP 100", "SKIP 200"]), "magnet=100.000 helium=500.000")
+
+  expect supply.send(["RAMP 0"]) fails Refusal.low_helium
+  expect shows(supply.send(["FILL", "RAMP 0", "SKIP 200"]), "magnet=0.000 helium=994.000")
+}
+
+test "a ramp can be too slow for even a full vessel" {
+  var supply = Supply()
+  expect shows(supply.send(["PLAN 500 0.001"]), "seconds=500000 helium_needed=2500.000")
+  expect supply.send(["RAMP 500 0.001"]) fails Refusal.low_helium
+}
+
+test "a magnet that is left alone loses no helium" {
+  var supply = persistent_at("500")
+  expect shows(supply.send(["FILL", "SKIP 86400"]), "helium=1000.000")
+}
+
+test "a heater that is left on boils the vessel dry" {
+  var supply = Supply()
+  expect shows(supply.send(["HEATER ON", "SKIP 86400", "SKIP 86400"]), "helium=0.000")
+}

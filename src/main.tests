@@ -19,15 +19,15 @@ fn send(connection: Str, request: Str) -> Text {
 test "a new supply has no current" {
   with_server(() => {
     expect send("ann", "STATUS")
-      == "OK state=holding output=0.000 magnet=0.000 field=0.000000 heater=off switch=closed"
+      == "OK state=holding output=0.000 magnet=0.000 field=0.000000 heater=off switch=closed helium=1000.000"
   })
 }
 
 test "a plan lists a leg for each band" {
   with_server(() => {
     expect send("ann", "PLAN 300")
-      == "OK seconds=800 legs=0.000>200.000@0.500,200.000>300.000@0.250"
-    expect send("ann", "PLAN 0") == "OK seconds=0 legs=none"
+      == "OK seconds=800 helium_needed=4.000 legs=0.000>200.000@0.500,200.000>300.000@0.250 refusal=none"
+    expect send("ann", "PLAN 0") == "OK seconds=0 helium_needed=0.000 legs=none refusal=none"
   })
 }
 

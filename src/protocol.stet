@@ -8,7 +8,7 @@ type SkipSeconds = Int where 1 <= it <= max_skip
 
 pub type Request = query(Query) | command(Command)
 pub type Query = status | plan(Course)
-pub type Command = ramp(Course) | hold | heater_on | heater_off | skip(SkipSeconds)
+pub type Command = ramp(Course) | hold | heater_on | heater_off | fill | skip(SkipSeconds)
 
 pub table BadLine | explanation: Str {
   unknown         | "there's no such command"
@@ -29,8 +29,9 @@ pub fn parse(line: [u8]) -> Request fails BadLine {
     ["HOLD"] => :command(:hold)
     ["HEATER", "ON"] => :command(:heater_on)
     ["HEATER", "OFF"] => :command(:heater_off)
+    ["FILL"] => :command(:fill)
     ["SKIP", seconds] => :command(:skip(parse_seconds(seconds)))
-    ["STATUS" | "PLAN" | "RAMP" | "HOLD" | "HEATER" | "SKIP", ..] => fail BadLine.usage
+    ["STATUS" | "PLAN" | "RAMP" | "HOLD" | "HEATER" | "FILL" | "SKIP", ..] => fail BadLine.usage
     else => fail BadLine.unknown
   }
 }

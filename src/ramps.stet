@@ -48,6 +48,7 @@ pub fn Course.legs(self, from: Current) -> List<Leg> {
 // How long it takes to reach the target.
 pub fn Course.seconds(self, from: Current) -> Size {
   claim (result == 0) == (from == @target)
+  claim result <= 500_000  // That's all the way at a milliamp a second.
 
   Band.all.sum(band => @leg_in(band, from).seconds())
 }

@@ -3,4 +3,5 @@ pub table Refusal | explanation: Str {
   ramping         | "a ramp is running, so wait for it or send HOLD"
   settling        | "the switch is still warming or cooling"
   mismatch        | "the output differs from the magnet's current, so ramp to that first"
+  low_helium      | "the ramp would end with less than 500 L of helium, so send FILL"
 }

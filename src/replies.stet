@@ -1,6 +1,6 @@
 // Words the replies, each of which is one line.
 import ./ramps { Course }
-import ./supply { Ramp, Supply }
+import ./supply { helium_for, Ramp, Supply }
 import ./switch { Switch }
 import ./units
 
@@ -17,7 +17,7 @@ pub fn status(supply: Supply) -> Text {
 fn readings(supply: Supply) -> Text {
   currents = "output={supply.output} magnet={supply.magnet} field={units.field(supply.magnet)}"
   heater = if supply.switch.is_heated() { "on" } else { "off" }
-  "{currents} heater={heater} switch={switch_name(supply.switch)}"
+  "{currents} heater={heater} switch={switch_name(supply.switch)} helium={supply.helium}"
 }
 
 table switch_name(switch: Switch) -> Str {
@@ -34,11 +34,18 @@ fn progress(supply: Supply, ramp: Ramp) -> Text {
   "target={ramp.course.target} remaining={remaining} progress={100 * (total - remaining) / total}%"
 }
 
-// Describes the ramp that would follow this course from where the supply is now.
+// Describes a ramp from where the supply is now, and says why it would be refused.
 pub fn plan(supply: Supply, course: Course) -> Text {
+  "OK {describe(supply, course)} refusal={supply.ramp_refusal(course)?.name else "none"}"
+}
+
+pub fn ramp_started(supply: Supply, course: Course) -> Text { "OK {describe(supply, course)}" }
+
+fn describe(supply: Supply, course: Course) -> Text {
   legs = course.legs(supply.output).map(leg => "{leg.from}>{leg.to}@{leg.rate}")
   route: Text = if legs.is_empty() { "none" } else { legs.join(",") }
-  "OK seconds={course.seconds(supply.output)} legs={route}"
+  helium = helium_for(course, supply.output, supply.switch)
+  "seconds={course.seconds(supply.output)} helium_needed={helium} legs={route}"
 }
 
 pub fn refusal(name: Str, explanation: Str) -> Text { "ERR {name} {explanation}" }

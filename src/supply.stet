@@ -1,10 +1,11 @@
 // The supply and its magnet. Other modules can't write its fields, so every change to them goes
 // through the interlocks here.
 import server/store
+import ./cryostat { Level, Load }
 import ./ramps { Course }
 import ./refusal { Refusal }
 import ./switch { Switch }
-import ./units { Current }
+import ./units { Current, Litres }
 
 // A ramp that is running. Its start is only kept to show its progress.
 pub data Ramp { start: Current, course: Course }
@@ -14,6 +15,7 @@ pub type Supply {
   pub readonly magnet: Current = 0,  // what flows in the coil
   pub readonly switch: Switch = :closed,
   pub readonly ramp: Ramp? = none,
+  pub readonly helium: Level = cryostat.capacity,
 }
   // **Matching.** Unless the switch is fully closed, the two currents are the same.
   claim @switch is :closed or @output == @magnet
@@ -21,6 +23,11 @@ pub type Supply {
   // A ramp ends as soon as it arrives, and never runs while the switch is warming or cooling.
   claim if @ramp is some(running) {
     @output != running.course.target and @switch is :closed | :open
+  }
+
+  // **Helium.** A ramp that is running has enough left to finish.
+  claim if @ramp is some(running) {
+    @helium - helium_for(running.course, @output, @switch) >= cryostat.reserve
   }
 
 pub Supply is store.Row
@@ -65,19 +72,28 @@ pub fn Supply.heater_off(edit self) fails Refusal {
 
 // ## Ramps
 
-pub fn Supply.ramp_refusal(self) -> Refusal? {
+// The helium that boils while the output follows a course to its end.
+pub fn helium_for(course: Course, output: Current, switch: Switch) -> Litres {
+  cryostat.load_of_ramp(switch.is_heated()).boil_off() * course.seconds(output)
+}
+
+pub fn Supply.ramp_refusal(self, course: Course) -> Refusal? {
   if @ramp is not none { return :ramping }
   if @switch.seconds_to_settle() is not none { return :settling }
+  if @helium - helium_for(course, @output, @switch) < cryostat.reserve { return :low_helium }
   none
 }
 
 pub fn Supply.start_ramp(edit self, course: Course) fails Refusal {
-  claim succeeds == (old @ramp is none and old @switch is :closed | :open)
+  spec is_free = old @ramp is none and old @switch is :closed | :open
+  spec has_helium = old @helium - helium_for(course, old @output, old @switch) >= 500
+
+  claim succeeds == (is_free and has_helium)
   claim if fails { self == old self }
   claim self == Supply { ..old self, ramp: @ramp }
   claim if succeeds and @output != course.target { @ramp?.course == course }
 
-  if @ramp_refusal() is some(reason) { fail reason }
+  if @ramp_refusal(course) is some(reason) { fail reason }
   if @output != course.target { @ramp = Ramp { start: @output, course } }
 }
 
@@ -86,6 +102,20 @@ pub fn Supply.hold(edit self) {
   claim self == Supply { ..old self, ramp: none }
 
   @ramp = none
+}
+
+// ## The cryostat
+
+pub fn Supply.fill(edit self) {
+  claim self == Supply { ..old self, helium: 1_000 }
+
+  @helium = cryostat.capacity
+}
+
+fn Supply.load(self) -> Load {
+  heater_is_on = @switch.is_heated()
+  if @ramp is not none { return cryostat.load_of_ramp(heater_is_on) }
+  Load { leads_are_live: @output > 0, heater_is_on, field_is_changing: false }
 }
 
 // ## Time
@@ -104,6 +134,14 @@ fn Supply.tick(edit self) {
   // **Persistence.** Behind a closed switch, the magnet keeps its current whatever the output does.
   claim if old @switch is :closed { @magnet == old @magnet and @switch is :closed }
 
+  // A ramp never dips into the reserve, and boils just what its plan said.
+  claim if old @ramp is some(running) {
+    @helium >= 500
+      and @helium - helium_for(running.course, @output, @switch)
+        == old @helium - helium_for(running.course, old @output, old @switch)
+  }
+
+  @helium = cryostat.after_boiling(@helium, @load().boil_off())
   if @ramp is some(running) {
     @output = running.course.step(@output)
     if @switch is :open { @magnet = @output }

@@ -32,7 +32,7 @@ expect_reply() {
 
 start_server
 expect_reply STATUS 'OK *output=0.000 magnet=0.000 *'
-for request in 'HEATER ON' 'SKIP 30' 'RAMP 500' 'SKIP 86400' 'HEATER OFF' 'SKIP 60'; do
+for request in 'HEATER ON' 'SKIP 30' 'RAMP 500' 'SKIP 3000' 'HEATER OFF' 'SKIP 60'; do
   expect_reply "$request" 'OK *'
 done
 
@@ -46,6 +46,7 @@ wait "$pid" 2> /dev/null || true
 start_server
 expect_reply STATUS 'OK *output=0.000 magnet=500.000 *'
 expect_reply 'HEATER ON' 'ERR mismatch *'
+expect_reply 'SKIP 86400' 'OK *magnet=500.000 *'
 
 kill "$pid"
 wait "$pid" || fail "the server didn't exit cleanly on SIGTERM"
