@@ -137,3 +137,21 @@ test "a heater that is left on boils the vessel dry" {
   var supply = Supply()
   expect shows(supply.send(["HEATER ON", "SKIP 86400", "SKIP 86400"]), "helium=0.000")
 }
+
+// ## The coil's temperature
+
+test "the heater and a ramp warm the coil, and it cools again afterward" {
+  var supply = Supply()
+  expect shows(supply.send(["HEATER ON", "SKIP 600"]), "coil=4.300")
+  expect shows(supply.send(["RAMP 500", "SKIP 1"]), "coil=4.304")
+  expect shows(supply.send(["SKIP 2999"]), "coil=4.700")
+  expect shows(supply.send(["HEATER OFF", "SKIP 60", "RAMP 0", "SKIP 600"]), "coil=4.200")
+}
+
+test "a coil that was out of the liquid has to cool before it's ramped" {
+  var supply = Supply()
+  expect shows(supply.send(["HEATER ON", "SKIP 60000"]), "helium=400.000 coil=4.300")
+  expect shows(supply.send(["SKIP 86400"]), "helium=0.000 coil=44.300")
+  expect supply.send(["FILL", "RAMP 1"]) fails Refusal.coil_warm
+  expect shows(supply.send(["SKIP 600", "RAMP 1"]), "seconds=2")
+}

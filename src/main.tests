@@ -19,7 +19,7 @@ fn send(connection: Str, request: Str) -> Text {
 test "a new supply has no current" {
   with_server(() => {
     expect send("ann", "STATUS")
-      == "OK state=holding output=0.000 magnet=0.000 field=0.000000 heater=off switch=closed helium=1000.000"
+      == "OK state=holding output=0.000 magnet=0.000 field=0.000000 heater=off switch=closed helium=1000.000 coil=4.200"
   })
 }
 

@@ -4,4 +4,5 @@ pub table Refusal | explanation: Str {
   settling        | "the switch is still warming or cooling"
   mismatch        | "the output differs from the magnet's current, so ramp to that first"
   low_helium      | "the ramp would end with less than 500 L of helium, so send FILL"
+  coil_warm       | "the coil is above 5 K, so wait for it to cool"
 }

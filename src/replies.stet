@@ -17,7 +17,8 @@ pub fn status(supply: Supply) -> Text {
 fn readings(supply: Supply) -> Text {
   currents = "output={supply.output} magnet={supply.magnet} field={units.field(supply.magnet)}"
   heater = if supply.switch.is_heated() { "on" } else { "off" }
-  "{currents} heater={heater} switch={switch_name(supply.switch)} helium={supply.helium}"
+  cold = "helium={supply.helium} coil={supply.coil}"
+  "{currents} heater={heater} switch={switch_name(supply.switch)} {cold}"
 }
 
 table switch_name(switch: Switch) -> Str {

@@ -1,7 +1,7 @@
 // The supply and its magnet. Other modules can't write its fields, so every change to them goes
 // through the interlocks here.
 import server/store
-import ./cryostat { Level, Load }
+import ./cryostat { Level, Load, Temperature }
 import ./ramps { Course }
 import ./refusal { Refusal }
 import ./switch { Switch }
@@ -16,6 +16,7 @@ pub type Supply {
   pub readonly switch: Switch = :closed,
   pub readonly ramp: Ramp? = none,
   pub readonly helium: Level = cryostat.capacity,
+  pub readonly coil: Temperature = cryostat.boiling_point,
 }
   // **Matching.** Unless the switch is fully closed, the two currents are the same.
   claim @switch is :closed or @output == @magnet
@@ -29,6 +30,9 @@ pub type Supply {
   claim if @ramp is some(running) {
     @helium - helium_for(running.course, @output, @switch) >= cryostat.reserve
   }
+
+  // The coil stays cold all through a ramp.
+  claim @ramp is none or @coil <= cryostat.max_ramp_temperature
 
 pub Supply is store.Row
 
@@ -81,6 +85,7 @@ pub fn Supply.ramp_refusal(self, course: Course) -> Refusal? {
   if @ramp is not none { return :ramping }
   if @switch.seconds_to_settle() is not none { return :settling }
   if @helium - helium_for(course, @output, @switch) < cryostat.reserve { return :low_helium }
+  if @coil > cryostat.max_ramp_temperature { return :coil_warm }
   none
 }
 
@@ -88,7 +93,7 @@ pub fn Supply.start_ramp(edit self, course: Course) fails Refusal {
   spec is_free = old @ramp is none and old @switch is :closed | :open
   spec has_helium = old @helium - helium_for(course, old @output, old @switch) >= 500
 
-  claim succeeds == (is_free and has_helium)
+  claim succeeds == (is_free and has_helium and old @coil <= 5)
   claim if fails { self == old self }
   claim self == Supply { ..old self, ramp: @ramp }
   claim if succeeds and @output != course.target { @ramp?.course == course }
@@ -141,7 +146,9 @@ fn Supply.tick(edit self) {
         == old @helium - helium_for(running.course, old @output, old @switch)
   }
 
-  @helium = cryostat.after_boiling(@helium, @load().boil_off())
+  load = @load()
+  @helium = cryostat.after_boiling(@helium, load.boil_off())
+  @coil = cryostat.next_temperature(@coil, @helium, load)
   if @ramp is some(running) {
     @output = running.course.step(@output)
     if @switch is :open { @magnet = @output }

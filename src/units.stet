@@ -1,6 +1,7 @@
 // The quantities that the supply works in. All are exact, so that two currents can be equal.
 
 pub type Amps = Decimal(3)
+pub type Kelvin = Decimal(3)
 pub type Litres = Decimal(3)
 pub type Tesla = Decimal(6)
 
