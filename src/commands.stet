@@ -8,10 +8,11 @@ pub fn answer(supply: Supply, query: Query) -> Text {
   match query {
     :status => replies.status(supply)
     :plan(course) => replies.plan(supply, course)
+    :record => replies.record(supply)
   }
 }
 
-pub fn run(edit supply: Supply, command: Command) -> Text fails Refusal {
+pub fn run(edit supply: Supply, command: Command, now: Moment) -> Text fails Refusal {
   match command {
     :ramp(course) => {
       supply.start_ramp(course)
@@ -21,7 +22,9 @@ pub fn run(edit supply: Supply, command: Command) -> Text fails Refusal {
     :heater_on => supply.heater_on()
     :heater_off => supply.heater_off()
     :fill => supply.fill()
-    :skip(seconds) => supply.advance(seconds)
+    :quench => supply.press_quench_button(now)
+    :reset => supply.reset()
+    :skip(seconds) => supply.advance(seconds, now)
   }
 
   replies.status(supply)

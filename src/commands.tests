@@ -6,7 +6,7 @@ fn Supply.send(edit self, lines: [Str]) -> Text {
   for line in lines {
     reply = match protocol.parse(line) {
       :query(query) => answer(self, query)
-      :command(command) => run(edit self, command)
+      :command(command) => run(edit self, command, Moment.epoch())
     }
   }
 
@@ -154,4 +154,50 @@ test "a coil that was out of the liquid has to cool before it's ramped" {
   expect shows(supply.send(["SKIP 86400"]), "helium=0.000 coil=44.300")
   expect supply.send(["FILL", "RAMP 1"]) fails Refusal.coil_warm
   expect shows(supply.send(["SKIP 600", "RAMP 1"]), "seconds=2")
+}
+
+// ## Quenches
+
+test "polls show a quench until it's acknowledged, and its record is kept after that" {
+  record = "quench=button dumped=500.000 energy=5000.000 helium_lost=625.000 peak=54.200"
+  var supply = persistent_at("500")
+  expect supply.send(["RECORD"]) == "OK quench=none"
+  expect shows(supply.send(["FILL", "QUENCH"]), "magnet=0.000 helium=375.000 coil=54.200 {record}")
+  expect shows(supply.send(["SKIP 86400", "FILL", "STATUS"]), "state=quenched {record}")
+  expect supply.send([each("HEATER ON", "RAMP 1")]) fails Refusal.quenched
+
+  expect shows(supply.send(["RESET"]), "state=holding")
+  expect shows(supply.send(["RECORD"]), record)
+}
+
+test "after a quench, the magnet needs helium and time before it can be ramped" {
+  var supply = persistent_at("500")
+  _ = supply.send(["QUENCH", "RESET", "HEATER ON", "SKIP 30"])
+  expect supply.send(["RAMP 500"]) fails Refusal.low_helium
+  expect supply.send(["FILL", "RAMP 500"]) fails Refusal.coil_warm
+  expect shows(supply.send(["SKIP 600", "RAMP 500", "SKIP 3000"]), "state=holding magnet=500.000")
+}
+
+test "a quench ends a ramp, and trips the output and the heater" {
+  var supply = Supply()
+  status = supply.send(["HEATER ON", "SKIP 30", "RAMP 300", "SKIP 200", "QUENCH"])
+  expect shows(status, "state=quenched output=0.000 heater=off switch=cooling dumped=100.000")
+  expect shows(supply.send(["RESET", "SKIP 60"]), "state=holding output=0.000 switch=closed")
+}
+
+test "a heater that is left on uncovers the coil, which quenches" {
+  var supply = Supply()
+  _ = supply.send(["HEATER ON", "SKIP 30", "RAMP 500", "SKIP 3000"])
+  expect shows(supply.send(["SKIP 34500"]), "state=holding magnet=500.000 helium=392.200")
+  expect shows(
+    supply.send(["SKIP 300"]),
+    "state=quenched quench=overheated dumped=500.000 helium=0.000",
+  )
+}
+
+test "pressing the button again doesn't overwrite the record" {
+  var supply = persistent_at("10")
+  _ = supply.send(["QUENCH"])
+  expect supply.send(["QUENCH"]) fails Refusal.no_current
+  expect shows(supply.send(["RECORD"]), "dumped=10.000")
 }

@@ -157,6 +157,18 @@ test "a restart in the middle of a ramp traps the current that the last poll sho
   })
 }
 
+test "a restart doesn't acknowledge a quench" {
+  with_server(() => {
+    rehearse(["HEATER ON", "SKIP 30", "RAMP 100", "SKIP 200", "QUENCH"])
+    record = send("ann", "RECORD").trim_prefix("OK ")
+    expect reading(record, "dumped") == "100.000"
+    restart_after(each(Stop.all))
+
+    status = send("bob", "STATUS")
+    expect status.starts_with("OK state=quenched ") and status.ends_with(record)
+  })
+}
+
 // This runs many times, each with a different fault inside `simulate`: a crash, a power loss, a
 // full disk or a failed sync, at each write and sync in turn.
 test "whatever fails, a current that was confirmed or polled is never lost" {

@@ -4,11 +4,24 @@ import ./units { Amps, Current, Rate }
 
 const max_skip = 86_400
 
+const command_names: [Str] = [
+  "STATUS", "PLAN", "RECORD", "RAMP", "HOLD", "HEATER", "FILL", "QUENCH", "RESET", "SKIP",
+]
+
 type SkipSeconds = Int where 1 <= it <= max_skip
 
 pub type Request = query(Query) | command(Command)
-pub type Query = status | plan(Course)
-pub type Command = ramp(Course) | hold | heater_on | heater_off | fill | skip(SkipSeconds)
+pub type Query = status | plan(Course) | record
+
+pub type Command =
+  | ramp(Course)
+  | hold
+  | heater_on
+  | heater_off
+  | fill
+  | quench
+  | reset
+  | skip(SkipSeconds)
 
 pub table BadLine | explanation: Str {
   unknown         | "there's no such command"
@@ -24,14 +37,17 @@ pub fn parse(line: [u8]) -> Request fails BadLine {
     ["STATUS"] => :query(:status)
     ["PLAN", target] => :query(:plan(parse_course(target, none)))
     ["PLAN", target, rate] => :query(:plan(parse_course(target, rate)))
+    ["RECORD"] => :query(:record)
     ["RAMP", target] => :command(:ramp(parse_course(target, none)))
     ["RAMP", target, rate] => :command(:ramp(parse_course(target, rate)))
     ["HOLD"] => :command(:hold)
     ["HEATER", "ON"] => :command(:heater_on)
     ["HEATER", "OFF"] => :command(:heater_off)
     ["FILL"] => :command(:fill)
+    ["QUENCH"] => :command(:quench)
+    ["RESET"] => :command(:reset)
     ["SKIP", seconds] => :command(:skip(parse_seconds(seconds)))
-    ["STATUS" | "PLAN" | "RAMP" | "HOLD" | "HEATER" | "FILL" | "SKIP", ..] => fail BadLine.usage
+    [name, ..] if command_names.has(name) => fail BadLine.usage
     else => fail BadLine.unknown
   }
 }

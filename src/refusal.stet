@@ -5,4 +5,6 @@ pub table Refusal | explanation: Str {
   mismatch        | "the output differs from the magnet's current, so ramp to that first"
   low_helium      | "the ramp would end with less than 500 L of helium, so send FILL"
   coil_warm       | "the coil is above 5 K, so wait for it to cool"
+  quenched        | "the magnet has quenched, so read STATUS and send RESET"
+  no_current      | "the magnet has no current to dump"
 }

@@ -1,11 +1,14 @@
 // Words the replies, each of which is one line.
+import ./quenches { Quench }
 import ./ramps { Course }
 import ./supply { helium_for, Ramp, Supply }
 import ./switch { Switch }
 import ./units
 
 pub fn status(supply: Supply) -> Text {
-  if supply.ramp is some(ramp) {
+  if supply.is_tripped and supply.last_quench is some(quench) {
+    "OK state=quenched {readings(supply)} {describe_quench(quench)}"
+  } else if supply.ramp is some(ramp) {
     "OK state=ramping {readings(supply)} {progress(supply, ramp)}"
   } else if supply.switch.seconds_to_settle() is some(seconds) {
     "OK state=settling {readings(supply)} remaining={seconds}"
@@ -37,16 +40,27 @@ fn progress(supply: Supply, ramp: Ramp) -> Text {
 
 // Describes a ramp from where the supply is now, and says why it would be refused.
 pub fn plan(supply: Supply, course: Course) -> Text {
-  "OK {describe(supply, course)} refusal={supply.ramp_refusal(course)?.name else "none"}"
+  "OK {describe_ramp(supply, course)} refusal={supply.ramp_refusal(course)?.name else "none"}"
 }
 
-pub fn ramp_started(supply: Supply, course: Course) -> Text { "OK {describe(supply, course)}" }
+pub fn ramp_started(supply: Supply, course: Course) -> Text { "OK {describe_ramp(supply, course)}" }
 
-fn describe(supply: Supply, course: Course) -> Text {
+fn describe_ramp(supply: Supply, course: Course) -> Text {
   legs = course.legs(supply.output).map(leg => "{leg.from}>{leg.to}@{leg.rate}")
   route: Text = if legs.is_empty() { "none" } else { legs.join(",") }
   helium = helium_for(course, supply.output, supply.switch)
   "seconds={course.seconds(supply.output)} helium_needed={helium} legs={route}"
+}
+
+pub fn record(supply: Supply) -> Text {
+  quench = supply.last_quench else return "OK quench=none"
+  "OK {describe_quench(quench)}"
+}
+
+fn describe_quench(quench: Quench) -> Text {
+  dumped = "dumped={quench.current} energy={quench.energy}"
+  effects = "helium_lost={quench.helium_lost} peak={quench.peak}"
+  "quench={quench.cause.name} at={quench.at} {dumped} {effects}"
 }
 
 pub fn refusal(name: Str, explanation: Str) -> Text { "ERR {name} {explanation}" }

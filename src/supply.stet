@@ -2,6 +2,7 @@
 // through the interlocks here.
 import server/store
 import ./cryostat { Level, Load, Temperature }
+import ./quenches { Cause, Quench }
 import ./ramps { Course }
 import ./refusal { Refusal }
 import ./switch { Switch }
@@ -17,6 +18,8 @@ pub type Supply {
   pub readonly ramp: Ramp? = none,
   pub readonly helium: Level = cryostat.capacity,
   pub readonly coil: Temperature = cryostat.boiling_point,
+  pub readonly last_quench: Quench? = none,
+  pub readonly is_tripped: Bool = false,  // from a quench until someone acknowledges it
 }
   // **Matching.** Unless the switch is fully closed, the two currents are the same.
   claim @switch is :closed or @output == @magnet
@@ -33,6 +36,15 @@ pub type Supply {
 
   // The coil stays cold all through a ramp.
   claim @ramp is none or @coil <= cryostat.max_ramp_temperature
+
+  // A supply that has tripped is switched off, and has the record of why.
+  claim if @is_tripped {
+    @last_quench is not none
+      and @magnet == 0
+      and @output == 0
+      and @ramp is none
+      and not @switch.is_heated()
+  }
 
 pub Supply is store.Row
 
@@ -52,13 +64,16 @@ pub fn Supply.restart(edit self) {
 
 pub fn Supply.heater_on(edit self) fails Refusal {
   // **The interlock.** The heater turns on exactly when the currents match and aren't moving.
-  claim succeeds == (old @switch.is_heated() or (old @output == old @magnet and old @ramp is none))
+  spec is_matched = old @output == old @magnet and old @ramp is none
+
+  claim succeeds == (old @switch.is_heated() or (is_matched and not old @is_tripped))
   claim if succeeds { @switch is :warming(_) | :open } else { @switch == old @switch }
 
   // It never brings the currents together by changing one of them.
   claim self == Supply { ..old self, switch: @switch }
 
   if @switch.is_heated() { return }
+  if @is_tripped { fail Refusal.quenched }
   if @ramp is not none { fail Refusal.ramping }
   if @output != @magnet { fail Refusal.mismatch }
   @switch = @switch.heated()
@@ -82,6 +97,7 @@ pub fn helium_for(course: Course, output: Current, switch: Switch) -> Litres {
 }
 
 pub fn Supply.ramp_refusal(self, course: Course) -> Refusal? {
+  if @is_tripped { return :quenched }
   if @ramp is not none { return :ramping }
   if @switch.seconds_to_settle() is not none { return :settling }
   if @helium - helium_for(course, @output, @switch) < cryostat.reserve { return :low_helium }
@@ -90,7 +106,7 @@ pub fn Supply.ramp_refusal(self, course: Course) -> Refusal? {
 }
 
 pub fn Supply.start_ramp(edit self, course: Course) fails Refusal {
-  spec is_free = old @ramp is none and old @switch is :closed | :open
+  spec is_free = not old @is_tripped and old @ramp is none and old @switch is :closed | :open
   spec has_helium = old @helium - helium_for(course, old @output, old @switch) >= 500
 
   claim succeeds == (is_free and has_helium and old @coil <= 5)
@@ -123,28 +139,102 @@ fn Supply.load(self) -> Load {
   Load { leads_are_live: @output > 0, heater_is_on, field_is_changing: false }
 }
 
+// ## Quenches
+
+// The emergency button, which quenches the magnet on purpose.
+pub fn Supply.press_quench_button(edit self, now: Moment) fails Refusal {
+  claim succeeds == (old @magnet > 0)
+  claim if succeeds { has_recorded(self, old @magnet) } else { self == old self }
+
+  if @magnet == 0 { fail Refusal.no_current }
+  @quench(:button, now)
+}
+
+// Acknowledges a quench. Its record is kept until the next one.
+pub fn Supply.reset(edit self) {
+  claim self == Supply { ..old self, is_tripped: false }
+
+  @is_tripped = false
+}
+
+spec fn has_quenched(before: Supply, after: Supply) -> Bool {
+  after.is_tripped and not before.is_tripped
+}
+
+spec fn has_recorded(supply: Supply, lost: Current) -> Bool {
+  supply.is_tripped and supply.last_quench is some(record) and record.current == lost
+}
+
+fn Supply.quench(edit self, cause: Cause, now: Moment) {
+  record = quenches.dump(@magnet, @helium, @coil, cause, now)
+  self = Supply {
+    output: 0,
+    magnet: 0,
+    switch: @switch.unheated(),
+    ramp: none,
+    helium: @helium - record.helium_lost,
+    coil: record.peak,
+    last_quench: record,
+    is_tripped: true,
+  }
+}
+
 // ## Time
 
-pub fn Supply.advance(edit self, seconds: Size) {
-  for _ in 0..seconds { @tick() }
+// Lets simulated time pass. `now` is the real time, for the record of any quench.
+pub fn Supply.advance(edit self, seconds: Size, now: Moment) {
+  // Left alone for as long as its plan said, a ramp is at its target, with no quench on the way.
+  claim if old @ramp is some(running) and seconds == running.course.seconds(old @output) {
+    @output == running.course.target and @ramp is none and not @is_tripped and @helium >= 500
+  }
+
+  // However long it's left, a disconnected magnet keeps its current or records its loss.
+  claim if old @switch is :closed { @magnet == old @magnet or has_recorded(self, old @magnet) }
+
+  for elapsed in 0..seconds {
+    invariant if old @switch is :closed {
+      @switch is :closed and (@magnet == old @magnet or has_recorded(self, old @magnet))
+    }
+
+    invariant if old @ramp is some(running) and seconds == running.course.seconds(old @output) {
+      running.course.seconds(@output) == seconds - elapsed
+        and (if elapsed < seconds { @ramp == old @ramp } else { @ramp is none })
+        and not @is_tripped
+        and @helium >= 500
+    }
+
+    @tick(now)
+  }
 }
 
 // Lets one second pass.
-fn Supply.tick(edit self) {
-  // **Speed.** The output only moves in a ramp, and never faster than its band allows.
-  claim ramps.obeys_limits(old @output, @output)
-  claim ramps.obeys_limits(old @magnet, @magnet)
-  claim if old @ramp is none { @output == old @output }
+fn Supply.tick(edit self, now: Moment) {
+  // **Speed.** Short of a quench, the currents only move in a ramp, and within its band's limit.
+  claim has_quenched(old self, self) or ramps.obeys_limits(old @output, @output)
+  claim has_quenched(old self, self) or ramps.obeys_limits(old @magnet, @magnet)
+  claim has_quenched(old self, self) or old @ramp is not none or @output == old @output
 
   // **Persistence.** Behind a closed switch, the magnet keeps its current whatever the output does.
-  claim if old @switch is :closed { @magnet == old @magnet and @switch is :closed }
-
-  // A ramp never dips into the reserve, and boils just what its plan said.
-  claim if old @ramp is some(running) {
-    @helium >= 500
-      and @helium - helium_for(running.course, @output, @switch)
-        == old @helium - helium_for(running.course, old @output, old @switch)
+  claim if old @switch is :closed {
+    @switch is :closed and (has_quenched(old self, self) or @magnet == old @magnet)
   }
+
+  // **Finishing.** A ramp never quenches the magnet or dips into the reserve. It takes just the
+  // time and the helium that its plan said, and ends only at its target.
+  claim if old @ramp is some(running) {
+    course = running.course
+    not has_quenched(old self, self)
+      and @helium >= 500
+      and @helium - helium_for(course, @output, @switch)
+        == old @helium - helium_for(course, old @output, old @switch)
+      and course.seconds(@output) == course.seconds(old @output) - 1
+      and (@ramp == old @ramp or @output == course.target)
+  }
+
+  // **Records.** A quench records the current that was lost, and time doesn't erase that.
+  claim if has_quenched(old self, self) { has_recorded(self, old @magnet) }
+  claim has_quenched(old self, self)
+    or (@last_quench == old @last_quench and @is_tripped == old @is_tripped)
 
   load = @load()
   @helium = cryostat.after_boiling(@helium, load.boil_off())
@@ -156,4 +246,5 @@ fn Supply.tick(edit self) {
   }
 
   @switch = @switch.after_a_second()
+  if quenches.is_overheated(@coil, @magnet) { @quench(:overheated, now) }
 }

@@ -51,8 +51,10 @@ pub fn handle_connection(edit connection: listener.Connection) {
 fn respond(request: Request) -> Text {
   match request {
     :query(query) => commands.answer(database.state().supply, query)
-    :command(command) =>
-      database.change(rules.no_caller(), (state, _) => commands.run(edit state.supply, command))
+    :command(command) => database.change(
+      rules.no_caller(),
+      (state, tx) => commands.run(edit state.supply, command, tx.now),
+    )
   }
 }
 

@@ -2,6 +2,7 @@
 
 pub type Amps = Decimal(3)
 pub type Kelvin = Decimal(3)
+pub type Kilojoules = Decimal(3)
 pub type Litres = Decimal(3)
 pub type Tesla = Decimal(6)
 
