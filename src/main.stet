@@ -8,11 +8,13 @@ import server/rules
 import server/saved_state
 import ./state { database }
 import ./talk
+import ./ticker
 
 // Simulates the power supply of a scanner's magnet, and takes text commands over TCP.
 data Options is cli.Cli {
-  listen: net.Address,  // where clients connect
-  data: cli.File?,      // the folder that remembers the magnet (data by default)
+  listen: net.Address,      // where clients connect
+  data: cli.File?,          // the folder that remembers the magnet (data by default)
+  speed: ticker.Speed = 1,  // simulated seconds for each real one, or 0 to move only by SKIP
 }
 
 // This is saved before anyone can connect, so nobody sees the last run's output or heater.
@@ -23,7 +25,7 @@ fn restart_supply() {
   })
 }
 
-fn run_listener(address: net.Address) {
+fn run_listener(address: net.Address, speed: ticker.Speed) {
   has_listened = listener.serve(
     address.host,
     address.port,
@@ -31,6 +33,7 @@ fn run_listener(address: net.Address) {
     port => Console.line("listening on {address.line_with_port(port)}"),
     connection => talk.handle_connection(edit connection),
     talk.send_goodbye,
+    background: () => ticker.run(speed),
   )
   if not has_listened { tasks.quit(1) }
 }
@@ -43,6 +46,6 @@ fn main() {
   folder: Path = options.data?.path() else "data"
   with saved_state.Store = database.open_in(folder) {
     restart_supply()
-    database.upkeep().run(() => run_listener(options.listen))
+    database.upkeep().run(() => run_listener(options.listen, options.speed))
   }
 }

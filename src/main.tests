@@ -1,14 +1,18 @@
 // These tests run the real main on a simulated network, disk and clock.
 import tasks
 import server/scenarios {
-  checkpoint, kill, power_loss, send_sigterm, set_disk_fault, start, write_bytes,
+  checkpoint, close, kill, power_loss, send_sigterm, set_disk_fault, start, wait, write_bytes,
 }
+import ./units { Amps }
 
 with scenarios
 
-fn with_server(scenario: fn()) {
-  scenarios.run(main, settings: ["--listen", "127.0.0.1:8090"], scenario)
+fn with_server_at(speed: Int, scenario: fn()) {
+  scenarios.run(main, settings: ["--listen", "127.0.0.1:8090", "--speed", "{speed}"], scenario)
 }
+
+// Here time only passes by SKIP, so every reading is exact.
+fn with_server(scenario: fn()) { with_server_at(0, scenario) }
 
 // Sends a request on the named connection, which stays open. Returns the reply, which is empty if
 // there wasn't one.
@@ -182,5 +186,63 @@ test "whatever fails, a current that was confirmed or polled is never lost" {
     magnet = reading(send("cy", "STATUS"), "magnet")
     was_shown = [confirmed, polled].any(reply => reading(reply, "magnet") == "100.000")
     expect magnet == "100.000" or (magnet == "50.000" and not was_shown)
+  })
+}
+
+// ## Time that passes by itself
+
+fn poll_amps(name: Str) -> Amps {
+  value = reading(send("poller", "STATUS"), name) else panic("the poll has no {name}")
+  Amps.read(value) else panic("{value} isn't a current")
+}
+
+test "a ramp runs at the chosen speed, with nobody connected" {
+  speed = each(1, 10)
+  with_server_at(speed, () => {
+    rehearse(["RAMP 200"])
+    close("setup")
+    wait(20s)
+    expect poll_amps("output") == Amps(10 * speed)
+  })
+}
+
+test "time stands still while the disk is full, and doesn't catch up afterward" {
+  with_server_at(1, () => {
+    rehearse(["RAMP 200"])
+    wait(10s)
+    set_disk_fault(:full)
+    wait(60s)
+    expect poll_amps("output") == 5
+
+    set_disk_fault(:ok)
+    wait(10s)
+    expect poll_amps("output") == 10
+  })
+}
+
+test "whatever fails in a running ramp, the magnet is never behind a poll" {
+  with_server_at(1, () => {
+    rehearse(["HEATER ON", "SKIP 30", "RAMP 200", "SKIP 10"])
+    polled = simulate(() => {
+      wait(2s)
+      send("ann", "STATUS")
+    })
+
+    restart_after(:power_failure)
+    magnet = poll_amps("magnet")
+    expect magnet >= 5
+    if reading(polled, "magnet") is some(shown) {
+      expect Amps.read(shown) is some(amps) and magnet >= amps
+    }
+  })
+}
+
+test "a shutdown in the middle of a running ramp is clean" {
+  with_server_at(1, () => {
+    rehearse(["RAMP 200"])
+    wait(3s)
+    since = checkpoint()
+    send_sigterm()
+    expect since.exit_codes() == [0]
   })
 }

@@ -30,7 +30,7 @@ expect_reply() {
   [[ $reply == $2 ]] || fail "$1 gave $reply"
 }
 
-start_server
+start_server --speed 0
 expect_reply STATUS 'OK *output=0.000 magnet=0.000 *'
 for request in 'HEATER ON' 'SKIP 30' 'RAMP 500' 'SKIP 3000' 'HEATER OFF' 'SKIP 60'; do
   expect_reply "$request" 'OK *'
@@ -43,10 +43,19 @@ expect_reply STATUS 'OK *output=500.000 magnet=500.000 *'
 
 kill -9 "$pid"
 wait "$pid" 2> /dev/null || true
-start_server
+start_server --speed 3600
 expect_reply STATUS 'OK *output=0.000 magnet=500.000 *'
 expect_reply 'HEATER ON' 'ERR mismatch *'
 expect_reply 'SKIP 86400' 'OK *magnet=500.000 *'
+
+# At this speed, a whole ramp takes one real second.
+expect_reply 'RAMP 500' 'OK seconds=3000 *'
+for _ in $(seq 200); do
+  ask STATUS
+  [[ $reply == *state=holding* ]] && break
+  sleep 0.1
+done
+expect_reply 'HEATER ON' 'OK *output=500.000 magnet=500.000 *heater=on *'
 
 kill "$pid"
 wait "$pid" || fail "the server didn't exit cleanly on SIGTERM"

@@ -1,0 +1,29 @@
+// Makes simulated time pass by itself.
+import tasks
+import server/rules
+import ./state { database }
+
+// How many simulated seconds pass in each real one.
+pub type Speed = Int where 0 <= it <= 3_600, "has to be from 0 to 3600"
+
+// Runs until it's canceled. Each step is saved like a command, so a poll never shows a current that
+// a crash could lose. A step that's late or can't be saved isn't made up for, since catching up
+// would look like a ramp that's over its limit.
+pub fn run(speed: Speed) {
+  if speed == 0 { return }
+
+  var is_stalled = false
+  while tasks.sleep(1s) is :woke {
+    database.change(rules.no_caller(), (state, tx) => state.supply.advance(speed, tx.now)) catch e {
+      if not is_stalled and not tasks.is_canceled() {
+        Log.line("time stands still until it can be saved: {e}")
+      }
+
+      is_stalled = true
+      continue
+    }
+
+    if is_stalled { Log.line("time is passing again") }
+    is_stalled = false
+  }
+}
