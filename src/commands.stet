@@ -9,6 +9,7 @@ pub fn answer(supply: Supply, query: Query) -> Text {
     :status => replies.status(supply)
     :plan(course) => replies.plan(supply, course)
     :record => replies.record(supply)
+    :help => "OK {protocol.forms.join(", ")}"
   }
 }
 

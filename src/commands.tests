@@ -39,6 +39,11 @@ test "a ramp to the present current is over at once" {
   expect shows(supply.send(["RAMP 0", "STATUS"]), "state=holding")
 }
 
+test "HELP shows how each command is written" {
+  var supply = Supply()
+  expect supply.send(["HELP"]).starts_with("OK STATUS, PLAN amps [rate], RAMP amps [rate], HOLD, ")
+}
+
 test "a plan starts nothing" {
   var supply = Supply()
   _ = supply.send(["PLAN 300"])

@@ -4,14 +4,16 @@ import ./units { Amps, Current, Rate }
 
 const max_skip = 86_400
 
-const command_names: [Str] = [
-  "STATUS", "PLAN", "RECORD", "RAMP", "HOLD", "HEATER", "FILL", "QUENCH", "RESET", "SKIP",
+// How each command is written, for HELP.
+pub const forms: [Str] = [
+  "STATUS", "PLAN amps [rate]", "RAMP amps [rate]", "HOLD", "HEATER ON|OFF", "FILL", "QUENCH",
+  "RECORD", "RESET", "SKIP seconds", "HELP",
 ]
 
 type SkipSeconds = Int where 1 <= it <= max_skip
 
 pub type Request = query(Query) | command(Command)
-pub type Query = status | plan(Course) | record
+pub type Query = status | plan(Course) | record | help
 
 pub type Command =
   | ramp(Course)
@@ -25,7 +27,7 @@ pub type Command =
 
 pub table BadLine | explanation: Str {
   unknown         | "there's no such command"
-  usage           | "the command has the wrong arguments"
+  usage           | "the command has the wrong arguments, so see HELP"
   bad_current     | "a current is 0 to 500 A, with three decimals at most"
   bad_rate        | "a rate is at least 0.001 A/s, with three decimals at most"
   bad_seconds     | "a skip is 1 to 86400 whole seconds"
@@ -38,6 +40,7 @@ pub fn parse(line: [u8]) -> Request fails BadLine {
     ["PLAN", target] => :query(:plan(parse_course(target, none)))
     ["PLAN", target, rate] => :query(:plan(parse_course(target, rate)))
     ["RECORD"] => :query(:record)
+    ["HELP"] => :query(:help)
     ["RAMP", target] => :command(:ramp(parse_course(target, none)))
     ["RAMP", target, rate] => :command(:ramp(parse_course(target, rate)))
     ["HOLD"] => :command(:hold)
@@ -47,7 +50,7 @@ pub fn parse(line: [u8]) -> Request fails BadLine {
     ["QUENCH"] => :command(:quench)
     ["RESET"] => :command(:reset)
     ["SKIP", seconds] => :command(:skip(parse_seconds(seconds)))
-    [name, ..] if command_names.has(name) => fail BadLine.usage
+    [name, ..] if forms.any(form => form.words().first() == name) => fail BadLine.usage
     else => fail BadLine.unknown
   }
 }

@@ -23,8 +23,8 @@ test "a known command with the wrong arguments isn't an unknown one" {
   ) fails :usage
 }
 
-test "every command is known, even with too many arguments" {
-  for name in command_names { expect parse("{name} 1 2 3") fails :usage }
+test "every command that HELP lists is known, even with too many arguments" {
+  for form in forms { expect parse("{form} 1 2 3") fails :usage }
 }
 
 test "no line makes the parser panic" (line: List<u8>) {
