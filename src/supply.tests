@@ -1,0 +1,184 @@
+// Compares a Supply with a plain model, on random rehearsals. The model shares no code with it. It
+// counts in thousandths, and costs a ramp by running it.
+
+type Model {
+  output: Int = 0,
+  magnet: Int = 0,
+  target: Int = 0,  // equal to the output unless a ramp is running
+  rate: Int = 500,
+  is_heated: Bool = false,
+  settling: Int = 0,
+  helium: Int = 1_000_000,
+  coil: Int = 4_200,
+  is_tripped: Bool = false,
+}
+
+fn Model.is_ramping(self) -> Bool { @output != @target }
+
+fn Model.next_output(self) -> Int {
+  // Each band has its bottom, its top and its limit.
+  bands = [
+    (0, 200_000, 500),
+    (200_000, 350_000, 250),
+    (350_000, 450_000, 100),
+    (450_000, 500_000, 50),
+  ]
+  for (bottom, top, limit) in bands {
+    stride = min(limit, @rate)
+    if @target > @output and bottom <= @output < top {
+      return min(@output + stride, min(top, @target))
+    }
+
+    if @target < @output and bottom < @output <= top {
+      return max(@output - stride, max(bottom, @target))
+    }
+  }
+
+  @output
+}
+
+fn Model.second(edit self) {
+  var boiled = 0, steady = 4_200
+  if @is_ramping() or @output > 0 { boiled += 5 }
+  if @is_heated {
+    boiled += 10
+    steady += 100
+  }
+
+  if @is_heated and @is_ramping() {
+    boiled += 15
+    steady += 400
+  }
+
+  @helium = max(@helium - boiled, 0)
+  if @helium < 400_000 { steady += (400_000 - @helium) / 10 }
+  @coil += (steady - @coil).sign() * (((steady - @coil).abs() + 99) / 100)
+
+  @output = @next_output()
+  if @is_heated { @magnet = @output }
+  if @settling > 0 { @settling -= 1 }
+  if @magnet > 0 and F64(@coil) >= 9_200.0 - F64(@magnet) / 125.0 { @quench() }
+}
+
+fn Model.quench(edit self) {
+  joules = 20 * @magnet * @magnet / 1_000_000
+  @helium = max(@helium - joules / 8, 0)
+  @coil = max(@coil, 4_200 + joules / 100)
+  if @is_heated { @settling = 60 }
+  self = Model { ..self, output: 0, magnet: 0, target: 0, is_heated: false, is_tripped: true }
+}
+
+fn Model.start_ramp(edit self, target: Int, rate: Int) -> Bool {
+  if @is_tripped or @is_ramping() or @settling > 0 or @coil > 5_000 { return false }
+
+  var trial = Model { ..self, target, rate }
+  while trial.is_ramping() and trial.helium >= 500_000 { trial.second() }
+  if trial.helium < 500_000 { return false }
+
+  self = Model { ..self, target, rate }
+  true
+}
+
+fn Model.set_heater(edit self, is_on: Bool) -> Bool {
+  if is_on == @is_heated { return true }
+  if @is_ramping() or @is_tripped or @output != @magnet { return false }
+  @is_heated = is_on
+  @settling = if is_on { 30 } else { 60 }
+  true
+}
+
+// These few values make it likely that currents match, and that ramps end near a band's edge.
+table Target | amps: Current {
+  zero       | 0
+  tiny       | 0.001
+  below_edge | 199.9
+  on_edge    | 350
+  above_edge | 450.001
+  full       | 500
+}
+
+table Pace | rate: units.Rate? {
+  fastest  | none
+  too_fast | 7
+  uneven   | 0.13
+  crawl    | 0.017
+}
+
+table Wait   | seconds: Size {
+  instant    | 1
+  warming    | 30
+  cooling    | 60
+  partway    | 700
+  whole_ramp | 4_000
+  overnight  | 40_000
+}
+
+type Action = ramp(Target, Pace) | heater(Bool) | hold | fill | button | reset | restart | nothing
+
+// Returns false if the action is refused.
+fn Model.act(edit self, action: Action) -> Bool {
+  match action {
+    :ramp(target, pace) => return @start_ramp(target.amps.units, pace.rate?.units else 500)
+    :heater(is_on) => return @set_heater(is_on)
+    :hold => @target = @output
+    :fill => @helium = 1_000_000
+    :button => if @magnet > 0 { @quench() } else { return false }
+    :reset => @is_tripped = false
+    :restart => self = Model { ..self, output: 0, target: 0, is_heated: false, settling: 0 }
+    :nothing => {}
+  }
+
+  true
+}
+
+fn Supply.act(edit self, action: Action) -> Bool {
+  {
+    match action {
+      :ramp(target, pace) => @start_ramp(Course { target: target.amps, max_rate: pace.rate })
+      :heater(is_on) => if is_on { @heater_on() } else { @heater_off() }
+      :hold => @hold()
+      :fill => @fill()
+      :button => @press_quench_button(Moment.epoch())
+      :reset => @reset()
+      :restart => @restart()
+      :nothing => {}
+    }
+  } catch _ {
+    return false
+  }
+
+  true
+}
+
+// The same supply, in the model's terms.
+fn Supply.as_model(self, rate: Int) -> Model {
+  Model {
+    output: @output.units,
+    magnet: @magnet.units,
+    target: (@ramp?.course.target else @output).units,
+    rate,
+    is_heated: @switch is :warming(_) | :open,
+    settling: @switch.seconds_to_settle() else 0,
+    helium: @helium.units,
+    coil: @coil.units,
+    is_tripped: @is_tripped,
+  }
+}
+
+test "a supply agrees with the model" (first_target: Target, steps: [(Action, Wait?); 12]) {
+  // Few random rehearsals would get as far as charging the magnet, so each begins with that.
+  opening: List<(Action, Wait?)> = [
+    (:heater(true), :warming),
+    (:ramp(first_target, :fastest), :partway),
+  ]
+
+  var supply = Supply(), model = Model {}
+  for (action, wait) in opening + steps {
+    expect supply.act(action) == model.act(action)
+
+    seconds = wait?.seconds else 0
+    supply.advance(seconds, Moment.epoch())
+    for _ in 0..seconds { model.second() }
+    expect supply.as_model(model.rate) == model
+  }
+}
