@@ -1,4 +1,6 @@
 // A simulated power supply for a superconducting magnet. README.md lists its commands.
+must only panic explicitly
+
 import cli
 import net
 import system

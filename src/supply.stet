@@ -9,7 +9,7 @@ import ./switch { Switch }
 import ./units { Current, Litres }
 
 // A ramp that is running. Its start is only kept to show its progress.
-pub data Ramp { start: Current, course: Course }
+pub data Ramp { start: Current, course: Course } where start != course.target
 
 pub type Supply {
   pub readonly output: Current = 0,  // what the supply drives through its leads
@@ -230,6 +230,9 @@ fn Supply.tick(edit self, now: Moment) {
       and course.seconds(@output) == course.seconds(old @output) - 1
       and (@ramp == old @ramp or @output == course.target)
   }
+
+  // A cold coil that is well under the liquid never quenches by itself.
+  claim if old @coil <= 5 and old @helium >= 401 { not has_quenched(old self, self) }
 
   // **Records.** A quench records the current that was lost, and time doesn't erase that.
   claim if has_quenched(old self, self) { has_recorded(self, old @magnet) }
