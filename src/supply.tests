@@ -1,5 +1,6 @@
 // Compares a Supply with a plain model, on random rehearsals. The model shares no code with it. It
 // counts in thousandths, and costs a ramp by running it.
+import random
 
 type Model {
   output: Int = 0,
@@ -113,7 +114,7 @@ table Wait   | seconds: Size {
   overnight  | 40_000
 }
 
-type Action = ramp(Target, Pace) | heater(Bool) | hold | fill | button | reset | restart | nothing
+type Action = ramp(Target, Pace) | heater(Bool) | hold | fill | button | reset | restart
 
 // Returns false if the action is refused.
 fn Model.act(edit self, action: Action) -> Bool {
@@ -125,13 +126,12 @@ fn Model.act(edit self, action: Action) -> Bool {
     :button => if @magnet > 0 { @quench() } else { return false }
     :reset => @is_tripped = false
     :restart => self = Model { ..self, output: 0, target: 0, is_heated: false, settling: 0 }
-    :nothing => {}
   }
 
   true
 }
 
-fn Supply.act(edit self, action: Action) -> Bool {
+fn Supply.act(edit self, action: Action) -> Refusal? {
   {
     match action {
       :ramp(target, pace) => @start_ramp(Course { target: target.amps, max_rate: pace.rate })
@@ -141,13 +141,12 @@ fn Supply.act(edit self, action: Action) -> Bool {
       :button => @press_quench_button(Moment.epoch())
       :reset => @reset()
       :restart => @restart()
-      :nothing => {}
     }
-  } catch _ {
-    return false
+  } catch reason {
+    return reason
   }
 
-  true
+  none
 }
 
 // The same supply, in the model's terms.
@@ -165,20 +164,39 @@ fn Supply.as_model(self, rate: Int) -> Model {
   }
 }
 
-test "a supply agrees with the model" (first_target: Target, steps: [(Action, Wait?); 12]) {
-  // Few random rehearsals would get as far as charging the magnet, so each begins with that.
-  opening: List<(Action, Wait?)> = [
-    (:heater(true), :warming),
-    (:ramp(first_target, :fastest), :partway),
-  ]
+fn pick<T: Copy + Owned>(edit rng: random.Rng, choices: [T]) -> T {
+  rng.choice(choices) else panic("there's always a choice")
+}
 
-  var supply = Supply(), model = Model {}
-  for (action, wait) in opening + steps {
-    expect supply.act(action) == model.act(action)
+// Favors ramps and the heater, so that the magnet is often charged and often disconnected.
+fn random_action(edit rng: random.Rng) -> Action {
+  match rng.below(10) {
+    0..=3 => :ramp(pick(edit rng, Target.all), pick(edit rng, Pace.all))
+    4..=6 => :heater(rng.below(2) == 0)
+    7 => :fill
+    else => pick<Action>(edit rng, [:hold, :button, :reset, :reset, :restart])
+  }
+}
 
-    seconds = wait?.seconds else 0
+// One long rehearsal gets into corners that many short ones don't, so this checks that it did.
+test "a supply agrees with the model" {
+  var rng = random.new(each(1, 2, 3)), supply = Supply(), model = Model {}
+  var refusals = Set<Text>(), causes = Set<Text>()
+  for _ in 0..3_000 {
+    action = random_action(edit rng)
+    refusal = supply.act(action)
+    expect (refusal is none) == model.act(action)
+    expect supply.as_model(model.rate) == model
+
+    seconds = pick(edit rng, Wait.all).seconds
     supply.advance(seconds, Moment.epoch())
     for _ in 0..seconds { model.second() }
     expect supply.as_model(model.rate) == model
+
+    if refusal is some(reason) { refusals.add(reason.name) }
+    if supply.last_quench is some(record) { causes.add(record.cause.name) }
   }
+
+  expect refusals == Set.of(Refusal.all.map(reason => Text(reason.name)))
+  expect causes.size == Cause.all.size
 }
