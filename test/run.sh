@@ -57,5 +57,22 @@ for _ in $(seq 200); do
 done
 expect_reply 'HEATER ON' 'OK *output=500.000 magnet=500.000 *heater=on *'
 
+# The slowest ramp that can be asked for, on the longest line.
+expect_reply "$(printf '%-1024s' 'PLAN 0 0.001')" 'OK seconds=500000 *'
+
+# A POST from a web page runs no command. The server hangs up, so the write and the read may fail.
+(printf 'POST / HTTP/1.1\r\nHost: a\r\n\r\nQUENCH\n' >&3) 2> /dev/null || true
+cat <&3 > /dev/null 2>&1 || true
+connect
+expect_reply RECORD 'OK quench=none'
+
+# A hundred engineers each skip a day at once. The heater is still on, so the magnet quenches.
+clients=()
+for _ in $(seq 100); do
+  (connect; expect_reply 'SKIP 86400' 'OK state=quenched *quench=overheated *dumped=500.000 *') &
+  clients+=($!)
+done
+for client in "${clients[@]}"; do wait "$client"; done
+
 kill "$pid"
 wait "$pid" || fail "the server didn't exit cleanly on SIGTERM"
