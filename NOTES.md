@@ -13,3 +13,15 @@
 4. While the switch is closed, nothing but a quench changes the magnet's current.
 5. A restart never changes the magnet's current, and never loses a current that a poll has shown.
 6. A quench always leaves a record, which polls show until someone acknowledges it.
+
+## Other rules
+- Simulated time moves once in each real second, by `--speed` seconds, so the first step of a ramp may come at any point in its first real second.
+- Time stands still while the server is stopped or can't save, and never catches up. Polls still get the last saved state.
+- The server doesn't start if it can't save its restart.
+- A step of a ramp ends at a band's edge, so each leg takes a whole number of seconds, rounded up.
+- A ramp's progress is the share of its time that has passed.
+- A ramp to the present output is checked like any other, and is over at once.
+- Repeating a heater command, HOLD, FILL or RESET succeeds and changes nothing. Reversing the heater starts the whole wait again.
+- Only the latest quench's record is kept. Its `at` is the real time at which it was simulated, even inside a SKIP.
+- A restart doesn't acknowledge a quench, refill the helium or cool the coil.
+- A blank line gets no reply. A client that's silent for an hour, or takes a minute over one line, is disconnected, and any ramp goes on.
