@@ -181,11 +181,24 @@ fn Supply.quench(edit self, cause: Cause, now: Moment) {
 
 // ## Time
 
+// **Finishing.** A ramp never quenches the magnet or dips into the reserve. It takes just the time
+// and the helium that its plan said, and ends only at its target.
+spec fn has_kept_to_plan(before: Supply, after: Supply, course: Course, elapsed: Int) -> Bool {
+  not after.is_tripped
+    and after.helium >= 500
+    and after.helium - helium_for(course, after.output, after.switch)
+      == before.helium - helium_for(course, before.output, before.switch)
+    and course.seconds(after.output) == course.seconds(before.output) - elapsed
+    and after.ramp == if after.output == course.target { none } else { before.ramp }
+}
+
 // Lets simulated time pass. `now` is the real time, for the record of any quench.
 pub fn Supply.advance(edit self, seconds: Size, now: Moment) {
-  // Left alone for as long as its plan said, a ramp is at its target, with no quench on the way.
-  claim if old @ramp is some(running) and seconds == running.course.seconds(old @output) {
-    @output == running.course.target and @ramp is none and not @is_tripped and @helium >= 500
+  claim never panics
+
+  // Left alone, a ramp keeps to its plan, neither early nor late, and doesn't quench.
+  claim if old @ramp is some(running) and seconds <= running.course.seconds(old @output) {
+    has_kept_to_plan(old self, self, running.course, seconds)
   }
 
   // However long it's left, a disconnected magnet keeps its current or records its loss.
@@ -196,11 +209,8 @@ pub fn Supply.advance(edit self, seconds: Size, now: Moment) {
       @switch is :closed and (@magnet == old @magnet or has_recorded(self, old @magnet))
     }
 
-    invariant if old @ramp is some(running) and seconds == running.course.seconds(old @output) {
-      running.course.seconds(@output) == seconds - elapsed
-        and (if elapsed < seconds { @ramp == old @ramp } else { @ramp is none })
-        and not @is_tripped
-        and @helium >= 500
+    invariant if old @ramp is some(running) and seconds <= running.course.seconds(old @output) {
+      has_kept_to_plan(old self, self, running.course, elapsed)
     }
 
     @tick(now)
@@ -219,17 +229,7 @@ fn Supply.tick(edit self, now: Moment) {
     @switch is :closed and (has_quenched(old self, self) or @magnet == old @magnet)
   }
 
-  // **Finishing.** A ramp never quenches the magnet or dips into the reserve. It takes just the
-  // time and the helium that its plan said, and ends only at its target.
-  claim if old @ramp is some(running) {
-    course = running.course
-    not has_quenched(old self, self)
-      and @helium >= 500
-      and @helium - helium_for(course, @output, @switch)
-        == old @helium - helium_for(course, old @output, old @switch)
-      and course.seconds(@output) == course.seconds(old @output) - 1
-      and (@ramp == old @ramp or @output == course.target)
-  }
+  claim if old @ramp is some(running) { has_kept_to_plan(old self, self, running.course, 1) }
 
   // A cold coil that is well under the liquid never quenches by itself.
   claim if old @coil <= 5 and old @helium >= 401 { not has_quenched(old self, self) }
