@@ -28,6 +28,7 @@ pub fn is_overheated(coil: Temperature, current: Current) -> Bool {
 // Half the inductance times the square of the current, rounded down to a joule.
 fn stored_energy(current: Current) -> Kilojoules {
   claim 0 <= result <= 5_000
+  claim result.units == current.units * current.units / 50_000
 
   Kilojoules.units(inductance * current.units * current.units / 2_000_000)
 }
@@ -40,6 +41,15 @@ pub fn dump(
   cause: Cause,
   at: Moment,
 ) -> Quench {
+  claim result.at == at and result.cause == cause and result.current == current
+
+  // These give README.md's numbers again, in joules, millilitres and millikelvin.
+  spec joules = current.units * current.units / 50_000
+
+  claim result.energy.units == joules
+  claim result.helium_lost.units == min(joules / 8, helium.units)
+  claim result.peak.units == max(4_200 + joules / 100, coil.units)
+
   energy = stored_energy(current)
   helium_lost = min(Litres.units(energy.units / kilojoules_per_litre), helium)
   peak = max(cryostat.boiling_point + Kelvin.units(energy.units / kilojoules_per_kelvin), coil)

@@ -2,6 +2,15 @@
 // counts in thousandths, and costs a ramp by running it.
 import random
 
+type ModelQuench {
+  at: Moment,
+  was_on_purpose: Bool,
+  current: Int,
+  joules: Int,
+  boiled: Int,
+  peak: Int,
+}
+
 type Model {
   output: Int = 0,
   magnet: Int = 0,
@@ -12,6 +21,7 @@ type Model {
   helium: Int = 1_000_000,
   coil: Int = 4_200,
   is_tripped: Bool = false,
+  record: ModelQuench? = none,
 }
 
 fn Model.is_ramping(self) -> Bool { @output != @target }
@@ -38,7 +48,7 @@ fn Model.next_output(self) -> Int {
   @output
 }
 
-fn Model.second(edit self) {
+fn Model.second(edit self, now: Moment) {
   var boiled = 0, steady = 4_200
   if @is_ramping() or @output > 0 { boiled += 5 }
   if @is_heated {
@@ -58,13 +68,16 @@ fn Model.second(edit self) {
   @output = @next_output()
   if @is_heated { @magnet = @output }
   if @settling > 0 { @settling -= 1 }
-  if @magnet > 0 and F64(@coil) >= 9_200.0 - F64(@magnet) / 125.0 { @quench() }
+  if @magnet > 0 and F64(@coil) >= 9_200.0 - F64(@magnet) / 125.0 { @quench(false, now) }
 }
 
-fn Model.quench(edit self) {
+fn Model.quench(edit self, was_on_purpose: Bool, at: Moment) {
   joules = 20 * @magnet * @magnet / 1_000_000
-  @helium = max(@helium - joules / 8, 0)
+  helium_left = max(@helium - joules / 8, 0)
+  boiled = @helium - helium_left
+  @helium = helium_left
   @coil = max(@coil, 4_200 + joules / 100)
+  @record = ModelQuench { at, was_on_purpose, current: @magnet, joules, boiled, peak: @coil }
   if @is_heated { @settling = 60 }
   self = Model { ..self, output: 0, magnet: 0, target: 0, is_heated: false, is_tripped: true }
 }
@@ -73,7 +86,7 @@ fn Model.start_ramp(edit self, target: Int, rate: Int) -> Bool {
   if @is_tripped or @is_ramping() or @settling > 0 or @coil > 5_000 { return false }
 
   var trial = Model { ..self, target, rate }
-  while trial.is_ramping() and trial.helium >= 500_000 { trial.second() }
+  while trial.is_ramping() and trial.helium >= 500_000 { trial.second(Moment.epoch()) }
   if trial.helium < 500_000 { return false }
 
   self = Model { ..self, target, rate }
@@ -117,13 +130,13 @@ table Wait   | seconds: Size {
 type Action = ramp(Target, Pace) | heater(Bool) | hold | fill | button | reset | restart
 
 // Returns false if the action is refused.
-fn Model.act(edit self, action: Action) -> Bool {
+fn Model.act(edit self, action: Action, now: Moment) -> Bool {
   match action {
     :ramp(target, pace) => return @start_ramp(target.amps.units, pace.rate?.units else 500)
     :heater(is_on) => return @set_heater(is_on)
     :hold => @target = @output
     :fill => @helium = 1_000_000
-    :button => if @magnet > 0 { @quench() } else { return false }
+    :button => if @magnet > 0 { @quench(true, now) } else { return false }
     :reset => @is_tripped = false
     :restart => self = Model { ..self, output: 0, target: 0, is_heated: false, settling: 0 }
   }
@@ -131,14 +144,14 @@ fn Model.act(edit self, action: Action) -> Bool {
   true
 }
 
-fn Supply.act(edit self, action: Action) -> Refusal? {
+fn Supply.act(edit self, action: Action, now: Moment) -> Refusal? {
   {
     match action {
       :ramp(target, pace) => @start_ramp(Course { target: target.amps, max_rate: pace.rate })
       :heater(is_on) => if is_on { @heater_on() } else { @heater_off() }
       :hold => @hold()
       :fill => @fill()
-      :button => @press_quench_button(Moment.epoch())
+      :button => @press_quench_button(now)
       :reset => @reset()
       :restart => @restart()
     }
@@ -161,6 +174,14 @@ fn Supply.as_model(self, rate: Int) -> Model {
     helium: @helium.units,
     coil: @coil.units,
     is_tripped: @is_tripped,
+    record: @last_quench.map(quench => ModelQuench {
+      at: quench.at,
+      was_on_purpose: quench.cause is :button,
+      current: quench.current.units,
+      joules: quench.energy.units,
+      boiled: quench.helium_lost.units,
+      peak: quench.peak.units,
+    }),
   }
 }
 
@@ -181,22 +202,29 @@ fn random_action(edit rng: random.Rng) -> Action {
 // One long rehearsal gets into corners that many short ones don't, so this checks that it did.
 test "a supply agrees with the model" {
   var rng = random.new(each(1, 2, 3)), supply = Supply(), model = Model {}
-  var refusals = Set<Text>(), causes = Set<Text>()
-  for _ in 0..3_000 {
+  var refusals = Set<Text>(), causes = Set<Text>(), helium_ran_out = Set<Bool>()
+  var coil_was_warmer = Set<Bool>()
+  for turn in 0..3_000 {
+    now = Moment.from_seconds(turn)
     action = random_action(edit rng)
-    refusal = supply.act(action)
-    expect (refusal is none) == model.act(action)
+    refusal = supply.act(action, now)
+    expect (refusal is none) == model.act(action, now)
     expect supply.as_model(model.rate) == model
 
     seconds = pick(edit rng, Wait.all).seconds
-    supply.advance(seconds, Moment.epoch())
-    for _ in 0..seconds { model.second() }
+    supply.advance(seconds, now)
+    for _ in 0..seconds { model.second(now) }
     expect supply.as_model(model.rate) == model
 
     if refusal is some(reason) { refusals.add(reason.name) }
     if supply.last_quench is some(record) { causes.add(record.cause.name) }
+    if model.record is some(record) {
+      helium_ran_out.add(record.boiled < record.joules / 8)
+      coil_was_warmer.add(record.peak > 4_200 + record.joules / 100)
+    }
   }
 
   expect refusals == Set.of(Refusal.all.map(reason => Text(reason.name)))
   expect causes.size == Cause.all.size
+  expect helium_ran_out.size == 2 and coil_was_warmer.size == 2
 }
