@@ -25,6 +25,14 @@ test "polls show a ramp's progress, and it arrives when the plan said" {
   expect shows(supply.send(["SKIP 1"]), "state=holding output=300.000")
 }
 
+test "a skip that runs past the end of a ramp leaves it at its target" {
+  var supply = Supply()
+  status = supply.send(["HEATER ON", "SKIP 30", "RAMP 100", "SKIP 1200"])
+
+  // The ramp's 200 s boil 6 L, and the leads and the heater boil 15 L in the other 1,000 s.
+  expect shows(status, "state=holding output=100.000 magnet=100.000 helium=978.700")
+}
+
 test "HOLD stops a ramp where it is, and another can start from there" {
   var supply = Supply()
   expect shows(
@@ -198,6 +206,12 @@ test "a heater that is left on uncovers the coil, which quenches" {
     supply.send(["SKIP 300"]),
     "state=quenched quench=overheated dumped=500.000 helium=0.000",
   )
+}
+
+test "a ramp arrives before its heater causes a quench, even within one skip" {
+  var supply = Supply()
+  status = supply.send(["HEATER ON", "SKIP 30", "RAMP 500", "SKIP 86400"])
+  expect shows(status, "state=quenched quench=overheated dumped=500.000")
 }
 
 test "pressing the button again doesn't overwrite the record" {

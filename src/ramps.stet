@@ -26,6 +26,20 @@ pub spec fn obeys_limits(before: Current, after: Current) -> Bool {
     and (high <= 450_000 or high - low <= 50)
 }
 
+// Whether a current could go from `before` to `after` in this time, at the limit of every band on
+// the way.
+pub spec fn is_in_reach(before: Current, after: Current, seconds: Int) -> Bool {
+  (fastest_climb_ms(after) - fastest_climb_ms(before)).abs() <= 1_000 * seconds
+}
+
+// The least time from zero to this current. A milliamp takes 2, 4, 10 or 20 ms, by its band.
+spec fn fastest_climb_ms(current: Current) -> Int {
+  2 * min(current.units, 200_000)
+    + 4 * (current.units - 200_000).clamp(0, 150_000)
+    + 10 * (current.units - 350_000).clamp(0, 100_000)
+    + 20 * max(current.units - 450_000, 0)
+}
+
 fn Course.rate_in(self, band: Band) -> Rate { min(@max_rate else band.limit, band.limit) }
 
 // The leg is empty if the ramp doesn't pass through the band.

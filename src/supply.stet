@@ -192,25 +192,62 @@ spec fn has_kept_to_plan(before: Supply, after: Supply, course: Course, elapsed:
     and after.ramp == if after.output == course.target { none } else { before.ramp }
 }
 
+// **Speed.** Neither current moves further than the band limits allow in this time. If there was a
+// quench, that goes for the current that the magnet had reached by then.
+pub spec fn has_kept_to_limits(before: Supply, after: Supply, seconds: Int) -> Bool {
+  if has_quenched(before, after) {
+    after.last_quench is some(record) and ramps.is_in_reach(before.magnet, record.current, seconds)
+  } else {
+    ramps.is_in_reach(before.output, after.output, seconds)
+      and ramps.is_in_reach(before.magnet, after.magnet, seconds)
+  }
+}
+
+// **Arriving.** A ramp that ended `overrun` seconds ago is still at its target. A heater or leads
+// that are left on can boil the coil bare, but not within 110 minutes, and the record of that
+// quench still shows that the ramp had arrived.
+spec fn has_arrived(before: Supply, after: Supply, course: Course, overrun: Int) -> Bool {
+  magnet = if before.switch is :open { course.target } else { before.magnet }
+  after.ramp is none
+    and if after.is_tripped {
+      overrun > 6_600 and has_recorded(after, magnet)
+    } else {
+      after.output == course.target and after.magnet == magnet
+    }
+}
+
+// What becomes of any ramp that is left alone for this long.
+pub spec fn has_run_its_course(before: Supply, after: Supply, seconds: Int) -> Bool {
+  running = before.ramp else return after.ramp is none
+  planned = running.course.seconds(before.output)
+  (seconds > planned or has_kept_to_plan(before, after, running.course, seconds))
+    and (seconds < planned or has_arrived(before, after, running.course, seconds - planned))
+}
+
 // Lets simulated time pass. `now` is the real time, for the record of any quench.
 pub fn Supply.advance(edit self, seconds: Size, now: Moment) {
   claim never panics
+  claim has_kept_to_limits(old self, self, seconds)
 
-  // Left alone, a ramp keeps to its plan, neither early nor late, and doesn't quench.
-  claim if old @ramp is some(running) and seconds <= running.course.seconds(old @output) {
-    has_kept_to_plan(old self, self, running.course, seconds)
-  }
+  // Left alone, a ramp keeps to its plan, neither early nor late, and then stays at its target.
+  claim has_run_its_course(old self, self, seconds)
 
   // However long it's left, a disconnected magnet keeps its current or records its loss.
   claim if old @switch is :closed { @magnet == old @magnet or has_recorded(self, old @magnet) }
 
   for elapsed in 0..seconds {
+    invariant has_kept_to_limits(old self, self, elapsed)
+    invariant has_run_its_course(old self, self, elapsed)
+    invariant if old @is_tripped { @is_tripped }
     invariant if old @switch is :closed {
       @switch is :closed and (@magnet == old @magnet or has_recorded(self, old @magnet))
     }
 
-    invariant if old @ramp is some(running) and seconds <= running.course.seconds(old @output) {
-      has_kept_to_plan(old self, self, running.course, elapsed)
+    invariant if old @ramp is some(running) and not @is_tripped {
+      overrun = max(elapsed - running.course.seconds(old @output), 0)
+      @switch == old @switch
+        and @helium.units >= 500_000 - 15 * overrun
+        and (overrun > 6_600 or @coil <= 5)
     }
 
     @tick(now)
