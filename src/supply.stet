@@ -229,6 +229,9 @@ pub fn Supply.advance(edit self, seconds: Size, now: Moment) {
   claim never panics
   claim has_kept_to_limits(old self, self, seconds)
 
+  // A long stretch is just its seconds in turn, so no burst of speed can hide inside one.
+  claim self == (old self).after_ticks(seconds, now)
+
   // Left alone, a ramp keeps to its plan, neither early nor late, and then stays at its target.
   claim has_run_its_course(old self, self, seconds)
 
@@ -236,6 +239,7 @@ pub fn Supply.advance(edit self, seconds: Size, now: Moment) {
   claim if old @switch is :closed { @magnet == old @magnet or has_recorded(self, old @magnet) }
 
   for elapsed in 0..seconds {
+    invariant self == (old self).after_ticks(elapsed, now)
     invariant has_kept_to_limits(old self, self, elapsed)
     invariant has_run_its_course(old self, self, elapsed)
     invariant if old @is_tripped { @is_tripped }
@@ -254,12 +258,34 @@ pub fn Supply.advance(edit self, seconds: Size, now: Moment) {
   }
 }
 
+// It makes no difference how time is cut up, by SKIP or by `--speed`.
+pub proof fn time_adds_up(supply: Supply, first: Size, second: Size, now: Moment) {
+  claim supply.after_ticks(first, now).after_ticks(second, now)
+    == supply.after_ticks(first + second, now)
+
+  if second > 0 { time_adds_up(supply, first, second - 1, now) }
+}
+
+spec fn Supply.after_ticks(self, seconds: Int, now: Moment) -> Supply {
+  if seconds <= 0 { self } else { @after_ticks(seconds - 1, now).after_tick(now) }
+}
+
+// Claims can't call `tick`, since it edits.
+fn Supply.after_tick(self, now: Moment) -> Supply {
+  var next = self
+  next.tick(now)
+  next
+}
+
 // Lets one second pass.
 fn Supply.tick(edit self, now: Moment) {
   // **Speed.** Short of a quench, the currents only move in a ramp, and within its band's limit.
   claim has_quenched(old self, self) or ramps.obeys_limits(old @output, @output)
   claim has_quenched(old self, self) or ramps.obeys_limits(old @magnet, @magnet)
   claim has_quenched(old self, self) or old @ramp is not none or @output == old @output
+  claim if old @ramp?.course.max_rate is some(rate) {
+    (@output.units - old @output.units).abs() <= rate.units
+  }
 
   // **Persistence.** Behind a closed switch, the magnet keeps its current whatever the output does.
   claim if old @switch is :closed {
