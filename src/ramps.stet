@@ -26,14 +26,14 @@ pub spec fn obeys_limits(before: Current, after: Current) -> Bool {
     and (high <= 450_000 or high - low <= 50)
 }
 
-// Whether a current could go from `before` to `after` in this time, at the limit of every band on
-// the way.
-pub spec fn is_in_reach(before: Current, after: Current, seconds: Int) -> Bool {
-  (fastest_climb_ms(after) - fastest_climb_ms(before)).abs() <= 1_000 * seconds
+// The least time in which a current could go from `before` to `after`, at the limit of every band
+// on the way. It's for judging ramps, so like `obeys_limits` it doesn't use the table.
+pub fn least_seconds(before: Current, after: Current) -> Size {
+  (fastest_climb_ms(after) - fastest_climb_ms(before)).abs().ceil_div(1_000)
 }
 
 // The least time from zero to this current. A milliamp takes 2, 4, 10 or 20 ms, by its band.
-spec fn fastest_climb_ms(current: Current) -> Int {
+fn fastest_climb_ms(current: Current) -> Int {
   2 * min(current.units, 200_000)
     + 4 * (current.units - 200_000).clamp(0, 150_000)
     + 10 * (current.units - 350_000).clamp(0, 100_000)

@@ -3,6 +3,16 @@ test "a full ramp takes 50 minutes, either way" {
   expect Course { target: 0 }.seconds(500) == 3_000
 }
 
+test least_seconds {
+  0, 0         => 0
+  0, 200       => 400
+  0, 200.001   => 401
+  350, 200     => 600
+  350, 450     => 1_000
+  500, 450     => 1_000
+  500, 499.999 => 1
+}
+
 test "a falling ramp runs its slowest leg first" {
   expect Course { target: 190 }.legs(360) == [
     Leg { from: 360, to: 350, rate: 0.1 },

@@ -5,6 +5,7 @@ import ./cryostat { Level, Load, Temperature }
 import ./quenches { Cause, Quench }
 import ./ramps { Course }
 import ./refusal { Refusal }
+import ./safety { has_kept_to_limits, has_quenched, has_recorded }
 import ./switch { Switch }
 import ./units { Current, Litres }
 
@@ -157,14 +158,6 @@ pub fn Supply.reset(edit self) {
   @is_tripped = false
 }
 
-spec fn has_quenched(before: Supply, after: Supply) -> Bool {
-  after.is_tripped and not before.is_tripped
-}
-
-spec fn has_recorded(supply: Supply, lost: Current) -> Bool {
-  supply.is_tripped and supply.last_quench is some(record) and record.current == lost
-}
-
 fn Supply.quench(edit self, cause: Cause, now: Moment) {
   record = quenches.dump(@magnet, @helium, @coil, cause, now)
   self = Supply {
@@ -192,23 +185,13 @@ spec fn has_kept_to_plan(before: Supply, after: Supply, course: Course, elapsed:
     and after.ramp == if after.output == course.target { none } else { before.ramp }
 }
 
-// **Speed.** Neither current moves further than the band limits allow in this time. If there was a
-// quench, that goes for the current that the magnet had reached by then.
-pub spec fn has_kept_to_limits(before: Supply, after: Supply, seconds: Int) -> Bool {
-  if has_quenched(before, after) {
-    after.last_quench is some(record) and ramps.is_in_reach(before.magnet, record.current, seconds)
-  } else {
-    ramps.is_in_reach(before.output, after.output, seconds)
-      and ramps.is_in_reach(before.magnet, after.magnet, seconds)
-  }
-}
-
 // **Arriving.** A ramp that ended `overrun` seconds ago is still at its target. A heater or leads
 // that are left on can boil the coil bare, but not within 110 minutes, and the record of that
 // quench still shows that the ramp had arrived.
 spec fn has_arrived(before: Supply, after: Supply, course: Course, overrun: Int) -> Bool {
   magnet = if before.switch is :open { course.target } else { before.magnet }
   after.ramp is none
+    and after.helium <= before.helium - helium_for(course, before.output, before.switch)
     and if after.is_tripped {
       overrun > 6_600 and has_recorded(after, magnet)
     } else {
@@ -227,7 +210,11 @@ pub spec fn has_run_its_course(before: Supply, after: Supply, seconds: Int) -> B
 // Lets simulated time pass. `now` is the real time, for the record of any quench.
 pub fn Supply.advance(edit self, seconds: Size, now: Moment) {
   claim never panics
-  claim has_kept_to_limits(old self, self, seconds)
+
+  // **Speed.** The currents keep to the band limits, and only move while a ramp runs.
+  spec ramp_left = if old @ramp is some(running) { running.course.seconds(old @output) } else { 0 }
+
+  claim has_kept_to_limits(old self, self, min(seconds, ramp_left))
 
   // A long stretch is just its seconds in turn, so no burst of speed can hide inside one.
   claim self == (old self).after_ticks(seconds, now)
@@ -238,11 +225,14 @@ pub fn Supply.advance(edit self, seconds: Size, now: Moment) {
   // However long it's left, a disconnected magnet keeps its current or records its loss.
   claim if old @switch is :closed { @magnet == old @magnet or has_recorded(self, old @magnet) }
 
+  // Time never erases a quench's record, or acknowledges it.
+  claim safety.keeps_the_record(old self, self) and (@is_tripped or not old @is_tripped)
+
   for elapsed in 0..seconds {
     invariant self == (old self).after_ticks(elapsed, now)
-    invariant has_kept_to_limits(old self, self, elapsed)
+    invariant has_kept_to_limits(old self, self, min(elapsed, ramp_left))
     invariant has_run_its_course(old self, self, elapsed)
-    invariant if old @is_tripped { @is_tripped }
+    invariant safety.keeps_the_record(old self, self) and (@is_tripped or not old @is_tripped)
     invariant if old @switch is :closed {
       @switch is :closed and (@magnet == old @magnet or has_recorded(self, old @magnet))
     }

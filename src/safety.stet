@@ -1,0 +1,85 @@
+// NOTES.md's rules, as tests of a change from one supply to another. They judge any change,
+// whatever made it, so they call none of Supply's methods.
+import ./cryostat
+import ./ramps
+import ./supply { helium_for, Supply }
+import ./units { Current }
+
+pub fn has_quenched(before: Supply, after: Supply) -> Bool {
+  after.is_tripped and not before.is_tripped
+}
+
+pub fn has_recorded(supply: Supply, lost: Current) -> Bool {
+  supply.is_tripped and supply.last_quench is some(record) and record.current == lost
+}
+
+// **Rule 1.** The heater only turns on if the currents already match.
+pub fn heats_only_on_a_match(before: Supply, after: Supply) -> Bool {
+  turns_on = before.switch is :closed | :cooling(_) and after.switch is :warming(_) | :open
+  not turns_on or (before.output == before.magnet and after.output == after.magnet)
+}
+
+// **Rule 2.** Neither current moves further than the band limits allow in this time. If there was a
+// quench, that goes for the current that the magnet had reached by then.
+pub fn has_kept_to_limits(before: Supply, after: Supply, seconds: Int) -> Bool {
+  if has_quenched(before, after) {
+    after.last_quench is some(record)
+      and ramps.least_seconds(before.magnet, record.current) <= seconds
+  } else {
+    ramps.least_seconds(before.output, after.output) <= seconds
+      and ramps.least_seconds(before.magnet, after.magnet) <= seconds
+  }
+}
+
+// **Rule 2,** for a change that doesn't say how long it took. Only a restart is let off.
+pub fn moves_only_at_a_safe_rate(before: Supply, after: Supply) -> Bool {
+  is_restart = after.output == 0 and after.switch is :closed and after.magnet == before.magnet
+  is_restart or has_kept_to_limits(before, after, most_seconds_ramped(before, after))
+}
+
+// No clock is saved, or an idle supply would write to the disk every second. But a ramp boils
+// helium at a fixed rate, so what has gone limits how long it can have run.
+fn most_seconds_ramped(before: Supply, after: Supply) -> Int {
+  if before.ramp is none { return 0 }
+  each_second = cryostat.load_of_ramp(before.switch is :open).boil_off()
+  max(before.helium.units - after.helium.units, 0) / each_second.units
+}
+
+// **Rule 3.** A ramp has the helium to finish, and the coil doesn't overheat before it has.
+pub fn lets_ramps_finish(before: Supply, after: Supply) -> Bool {
+  if after.ramp is some(running) {
+    return after.helium - helium_for(running.course, after.output, after.switch) >= 500
+  }
+
+  running = before.ramp else return true
+  if not has_quenched(before, after) or after.last_quench?.cause == :button { return true }
+  has_recorded(after, if before.switch is :open { running.course.target } else { before.magnet })
+}
+
+// **Rule 4.** Unless the switch is open, only a quench changes the magnet's current.
+pub fn keeps_a_trapped_current(before: Supply, after: Supply) -> Bool {
+  before.switch is :open
+    or after.magnet == before.magnet
+    or (has_quenched(before, after) and has_recorded(after, before.magnet))
+}
+
+// **Rule 5.** The switch closes on the current that the magnet had, as it does in a restart.
+pub fn closes_on_the_same_current(before: Supply, after: Supply) -> Bool {
+  after.switch is not :closed or after.magnet == before.magnet or has_quenched(before, after)
+}
+
+// **Rule 6.** A quench leaves a record, and only the next quench replaces it.
+pub fn keeps_the_record(before: Supply, after: Supply) -> Bool {
+  if has_quenched(before, after) {
+    after.last_quench is some(record) and record.current > 0
+  } else {
+    after.last_quench == before.last_quench
+  }
+}
+
+// **Rule 6.** A quench is never acknowledged in passing, by a change that does something else.
+pub fn acknowledges_only_on_purpose(before: Supply, after: Supply) -> Bool {
+  if after.is_tripped or not before.is_tripped { return true }
+  (after.output, after.switch, after.ramp, after.helium, after.coil)
+    == (before.output, before.switch, before.ramp, before.helium, before.coil)
+}
