@@ -2,7 +2,8 @@
 import ./protocol { Command, Query }
 import ./refusal { Refusal }
 import ./replies
-import ./supply { Supply }
+import ./safety
+import ./supply { has_run_its_course, helium_for, Supply }
 
 pub fn answer(supply: Supply, query: Query) -> Text {
   match query {
@@ -13,7 +14,29 @@ pub fn answer(supply: Supply, query: Query) -> Text {
   }
 }
 
+// A command that's added later is held to these claims, as well as to the rules in state.stet.
 pub fn run(edit supply: Supply, command: Command, now: Moment) -> Text fails Refusal {
+  spec elapsed = if command is :skip(seconds) { seconds } else { 0 }
+
+  claim safety.heats_only_on_a_match(old supply, supply)
+  claim safety.has_kept_to_limits(old supply, supply, elapsed)
+  claim safety.lets_ramps_finish(old supply, supply)
+  claim safety.keeps_a_trapped_current(old supply, supply)
+  claim safety.keeps_the_record(old supply, supply)
+
+  // Only HOLD and QUENCH stop a ramp, and only RESET acknowledges a quench.
+  claim match command {
+    :hold | :quench => true
+    :skip(seconds) => has_run_its_course(old supply, supply, seconds)
+    else => old supply.ramp is none or supply.ramp == old supply.ramp
+  }
+
+  claim if old supply.is_tripped and command is not :reset { supply.is_tripped }
+
+  // Refusing everything would keep those rules, so these say what has to be done.
+  claim succeeds == is_allowed(old supply, command)
+  claim if succeeds { is_done(old supply, supply, command, now) } else { supply == old supply }
+
   match command {
     :ramp(course) => {
       supply.start_ramp(course)
@@ -29,4 +52,34 @@ pub fn run(edit supply: Supply, command: Command, now: Moment) -> Text fails Ref
   }
 
   replies.status(supply)
+}
+
+// README.md's table of refusals.
+spec fn is_allowed(supply: Supply, command: Command) -> Bool {
+  is_heated = supply.switch is :warming(_) | :open
+  is_idle = supply.ramp is none and not supply.is_tripped
+  match command {
+    :ramp(course) => is_idle
+      and supply.switch is :closed | :open
+      and supply.helium - helium_for(course, supply.output, supply.switch) >= 500
+      and supply.coil <= 5
+    :heater_on => is_heated or (is_idle and supply.output == supply.magnet)
+    :heater_off => not is_heated or supply.ramp is none
+    :quench => supply.magnet > 0
+    :hold | :fill | :reset | :skip(_) => true
+  }
+}
+
+// README.md's table of commands.
+spec fn is_done(before: Supply, after: Supply, command: Command, now: Moment) -> Bool {
+  match command {
+    :ramp(course) => after.output == course.target or after.ramp?.course == course
+    :hold => after.ramp is none
+    :heater_on => after.switch is :warming(_) | :open
+    :heater_off => after.switch is :cooling(_) | :closed
+    :fill => after.helium == 1_000
+    :quench => safety.has_recorded(after, before.magnet) and after.magnet == 0
+    :reset => not after.is_tripped
+    :skip(seconds) => after == before.after_ticks(seconds, now)
+  }
 }

@@ -256,7 +256,7 @@ pub proof fn time_adds_up(supply: Supply, first: Size, second: Size, now: Moment
   if second > 0 { time_adds_up(supply, first, second - 1, now) }
 }
 
-spec fn Supply.after_ticks(self, seconds: Int, now: Moment) -> Supply {
+pub spec fn Supply.after_ticks(self, seconds: Int, now: Moment) -> Supply {
   if seconds <= 0 { self } else { @after_ticks(seconds - 1, now).after_tick(now) }
 }
 
