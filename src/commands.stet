@@ -6,6 +6,8 @@ import ./safety
 import ./supply { has_run_its_course, helium_for, Supply }
 
 pub fn answer(supply: Supply, query: Query) -> Text {
+  claim if query is :status { result == replies.status(supply) }
+
   match query {
     :status => replies.status(supply)
     :plan(course) => replies.plan(supply, course)
@@ -36,6 +38,9 @@ pub fn run(edit supply: Supply, command: Command, now: Moment) -> Text fails Ref
   // Refusing everything would keep those rules, so these say what has to be done.
   claim succeeds == is_allowed(old supply, command)
   claim if succeeds { is_done(old supply, supply, command, now) } else { supply == old supply }
+
+  // Every reply but a ramp's plan is a poll of the supply as the command left it.
+  claim if succeeds and command is not :ramp(_) { result == replies.status(supply) }
 
   match command {
     :ramp(course) => {

@@ -6,6 +6,19 @@ import ./switch { Switch }
 import ./units
 
 pub fn status(supply: Supply) -> Text {
+  // A poll says that there was a quench, and shows its record, just until it's acknowledged.
+  claim if supply.is_tripped {
+    result.starts_with("OK state=quenched ")
+      and supply.last_quench is some(quench)
+      and result.ends_with(describe_quench(quench))
+  } else if supply.ramp is not none {
+    result.starts_with("OK state=ramping ")
+  } else if supply.switch is :warming(_) | :cooling(_) {
+    result.starts_with("OK state=settling ")
+  } else {
+    result.starts_with("OK state=holding ")
+  }
+
   if supply.is_tripped and supply.last_quench is some(quench) {
     "OK state=quenched {readings(supply)} {describe_quench(quench)}"
   } else if supply.ramp is some(ramp) {
