@@ -189,6 +189,80 @@ test "whatever fails, a current that was confirmed or polled is never lost" {
   })
 }
 
+// These change nothing here, so they have nothing of their own to wait for on the disk.
+test "whatever fails, a current that an idle command's reply showed is never lost" {
+  with_server(() => {
+    rehearse(["HEATER ON", "SKIP 30", "RAMP 300", "SKIP 100"])
+    idle_command = each("RESET", "HEATER ON")
+    (_, shown) = simulate(() => {
+      tasks.all(() => send("ann", "SKIP 100"), () => send("bob", idle_command))
+    })
+
+    restart_after(:power_failure)
+    magnet = reading(send("cy", "STATUS"), "magnet")
+    expect magnet == "100.000" or (magnet == "50.000" and reading(shown, "magnet") != "100.000")
+  })
+}
+
+test "whatever fails, a quench is saved with its record or not at all, as its reply said" {
+  with_server(() => {
+    rehearse(["HEATER ON", "SKIP 30", "RAMP 100", "SKIP 200"])
+    (pressed, polled) = simulate(() => {
+      tasks.all(() => send("ann", "QUENCH"), () => send("bob", "STATUS"))
+    })
+
+    restart_after(:power_failure)
+    status = send("cy", "STATUS")
+    record = send("cy", "RECORD").trim_prefix("OK ")
+    shown = [pressed, polled].filter(reply => reply.starts_with("OK state=quenched "))
+    if record == "quench=none" {
+      expect status.starts_with("OK state=holding output=0.000 magnet=100.000 ")
+      expect shown.is_empty()
+    } else {
+      expect status.starts_with("OK state=quenched output=0.000 magnet=0.000 ")
+      expect reading(record, "dumped") == "100.000" and status.ends_with(record)
+      expect shown.all(reply => reply.ends_with(record))
+      expect not pressed.starts_with("ERR not_saved ")
+    }
+  })
+}
+
+test "whatever fails during a restart, the magnet keeps its current" {
+  with_server(() => {
+    rehearse(["HEATER ON", "SKIP 30", "RAMP 300", "SKIP 100"])
+    kill()
+    simulate(() => start([]))
+
+    restart_after(:power_failure)
+    expect send("ann", "STATUS").starts_with("OK state=holding output=0.000 magnet=50.000 ")
+  })
+}
+
+test "the server doesn't start if it can't save its restart" {
+  with_server(() => {
+    rehearse(["HEATER ON", "SKIP 30", "RAMP 300", "SKIP 100"])
+    send_sigterm()
+    since = checkpoint()
+    set_disk_fault(:error)
+    start([])
+    expect since.exit_codes() == [1]
+
+    set_disk_fault(:ok)
+    start([])
+    expect send("ann", "STATUS").starts_with("OK state=holding output=0.000 magnet=50.000 ")
+  })
+}
+
+test "each data folder remembers its own magnet" {
+  with_server(() => {
+    rehearse(["HEATER ON", "SKIP 30", "RAMP 100", "SKIP 200"])
+    start(["--listen", "127.0.0.1:8090", "--speed", "0", "--data", "other"])
+    expect reading(send("ann", "STATUS"), "magnet") == "0.000"
+    start(["--listen", "127.0.0.1:8090", "--speed", "0", "--data", "data"])
+    expect reading(send("bob", "STATUS"), "magnet") == "100.000"
+  })
+}
+
 // ## Time that passes by itself
 
 fn poll_amps(name: Str) -> Amps {
