@@ -1,7 +1,9 @@
 // These tests run the real main on a simulated network, disk and clock.
 import tasks
+import time
 import server/scenarios {
-  checkpoint, close, kill, power_loss, send_sigterm, set_disk_fault, start, wait, write_bytes,
+  checkpoint, close, kill, move_clock, power_loss, send_sigterm, set_disk_fault, start, wait,
+  write_bytes,
 }
 import ./units { Amps }
 
@@ -100,6 +102,27 @@ test "a line can have 1,024 bytes" {
   with_server(() => {
     expect send("ann", "STATUS".pad_end(1_024)).starts_with("OK ")
     expect send("ann", "STATUS".pad_end(1_025)).starts_with("ERR too_long ")
+  })
+}
+
+test "a client is disconnected after an hour's silence, and its ramp is still there" {
+  with_server(() => {
+    expect send("ann", "RAMP 100").starts_with("OK ")
+    wait(59m, jumps: 10)
+    expect not write_bytes("ann", "", 1s).is_closed()
+    expect write_bytes("ann", "", 2m).is_closed()
+    expect send("bob", "STATUS").starts_with("OK state=ramping ")
+  })
+}
+
+test "a client has a minute to finish a line, and half a line is never run" {
+  with_server(() => {
+    expect not write_bytes("ann", "RAMP 10", 55s).is_closed()
+    expect write_bytes("ann", "", 10s).is_closed()
+
+    _ = write_bytes("bob", "RAMP 10", 1s)
+    close("bob")
+    expect send("cy", "STATUS").starts_with("OK state=holding ")
   })
 }
 
@@ -277,6 +300,61 @@ test "a ramp runs at the chosen speed, with nobody connected" {
     close("setup")
     wait(20s)
     expect poll_amps("output") == Amps(10 * speed)
+  })
+}
+
+test "at top speed, a ramp stops at its target" {
+  with_server_at(3_600, () => {
+    rehearse(["HEATER ON", "SKIP 30", "RAMP 321.123"])
+    wait(2s)
+    expect send("ann", "STATUS").starts_with("OK state=holding output=321.123 magnet=321.123 ")
+  })
+}
+
+test "skips by several engineers and the clock's own seconds all add up" {
+  with_server_at(1, () => {
+    began = Clock.now()
+    rehearse(["RAMP 200"])
+    wait(900ms)  // so that the skips arrive with the clock's first second
+    replies =
+      simulate(only: [], () => tasks.map(["ann", "bob", "cy"], name => send(name, "SKIP 100")))
+    expect replies.all(reply => reply.starts_with("OK state=ramping "))
+
+    wait(began + 10.5s - Clock.now())
+    expect poll_amps("output") == 155
+  })
+}
+
+test "setting the date doesn't move a ramp" {
+  with_server_at(1, () => {
+    rehearse(["RAMP 200"])
+    move_clock(each(24h, -24h))
+    wait(10s)
+    expect poll_amps("output") == 5
+  })
+}
+
+test "time stands still while the server is stopped" {
+  with_server_at(1, () => {
+    rehearse(["HEATER ON", "SKIP 30", "RAMP 100", "SKIP 200"])
+    quenched = send("ann", "QUENCH")
+    kill()
+    wait(1h)
+    start([])
+    status = send("bob", "STATUS")
+    expect reading(quenched, "coil") == "6.200" and reading(status, "coil") == "6.200"
+  })
+}
+
+test "a quench is dated by the real clock, whatever caused it" {
+  (speed, request) = each((0, "QUENCH"), (0, "SKIP 86400"), (3_600, "STATUS"))
+  with_server_at(speed, () => {
+    rehearse(["HEATER ON", "SKIP 30", "RAMP 500", "SKIP 3000"])
+    began = Clock.now()
+    rehearse([request])
+    wait(15s)
+    at = reading(send("ann", "RECORD"), "at") else panic("there was no quench")
+    expect time.parse(at) is some(moment) and began <= moment <= began + 15s
   })
 }
 
