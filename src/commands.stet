@@ -16,15 +16,12 @@ pub fn answer(supply: Supply, query: Query) -> Text {
   }
 }
 
-// A command that's added later is held to these claims, as well as to the rules in state.stet.
+// A command that's added later is held to these claims too.
 pub fn run(edit supply: Supply, command: Command, now: Moment) -> Text fails Refusal {
   spec elapsed = if command is :skip(seconds) { seconds } else { 0 }
 
-  claim safety.heats_only_on_a_match(old supply, supply)
+  claim safety.is_safe(old supply, supply)
   claim safety.has_kept_to_limits(old supply, supply, elapsed)
-  claim safety.lets_ramps_finish(old supply, supply)
-  claim safety.keeps_a_trapped_current(old supply, supply)
-  claim safety.keeps_the_record(old supply, supply)
 
   // Only HOLD and QUENCH stop a ramp, and only RESET acknowledges a quench.
   claim match command {

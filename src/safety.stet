@@ -13,6 +13,18 @@ pub fn has_recorded(supply: Supply, lost: Current) -> Bool {
   supply.is_tripped and supply.last_quench is some(record) and record.current == lost
 }
 
+// All that state.stet asks of a saved change. A function that claims this spares the proof there
+// from following its code.
+pub spec fn is_safe(before: Supply, after: Supply) -> Bool {
+  heats_only_on_a_match(before, after)
+    and moves_only_at_a_safe_rate(before, after)
+    and lets_ramps_finish(before, after)
+    and keeps_a_trapped_current(before, after)
+    and closes_on_the_same_current(before, after)
+    and keeps_the_record(before, after)
+    and acknowledges_only_on_purpose(before, after)
+}
+
 // **Rule 1.** The heater only turns on if the currents already match.
 pub fn heats_only_on_a_match(before: Supply, after: Supply) -> Bool {
   turns_on = before.switch is :closed | :cooling(_) and after.switch is :warming(_) | :open

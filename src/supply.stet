@@ -210,6 +210,7 @@ pub spec fn has_run_its_course(before: Supply, after: Supply, seconds: Int) -> B
 // Lets simulated time pass. `now` is the real time, for the record of any quench.
 pub fn Supply.advance(edit self, seconds: Size, now: Moment) {
   claim never panics
+  claim safety.is_safe(old self, self)
 
   // **Speed.** The currents keep to the band limits, and only move while a ramp runs.
   spec ramp_left = if old @ramp is some(running) { running.course.seconds(old @output) } else { 0 }
