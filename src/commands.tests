@@ -76,6 +76,15 @@ test "the current goes on circulating once the supply has run down" {
   )
 }
 
+test "behind a closed switch, a ramp is planned and followed from the output" {
+  var supply = persistent_at("300")
+  _ = supply.send(["RAMP 100", "SKIP 200"])
+  plan = "OK seconds=400 helium_needed=2.000 legs=100.000>200.000@0.500,200.000>250.000@0.250"
+  expect supply.send(["PLAN 250"]) == "{plan} refusal=none"
+  expect supply.send(["RAMP 250"]) == plan
+  expect shows(supply.send(["SKIP 100"]), "output=150.000 remaining=300 progress=25%")
+}
+
 test "the heater is refused until the currents match to the milliamp" {
   var supply = persistent_at("250")
   _ = supply.send(["RAMP {each("0", "249.999", "250.001")}", "SKIP 3000"])

@@ -77,6 +77,16 @@ test "a command that can't be saved has no effect, and the ones behind it aren't
   })
 }
 
+test "a command whose sync fails isn't said to have had no effect" {
+  with_server(() => {
+    set_disk_fault(:error)
+    reply = write_bytes("ann", "RAMP 100\nSTATUS\n", 10s)
+    expect reply.bytes()
+      == "ERR unconfirmed the command may or may not have been saved, so check with STATUS\n"
+    expect reply.is_closed()
+  })
+}
+
 test "case, spaces, blank lines and CR LF make no difference" {
   with_server(() => {
     expect send("ann", "\n \r\n  status \r") == send("ann", "STATUS")
@@ -184,7 +194,7 @@ test "a restart in the middle of a ramp traps the current that the last poll sho
   })
 }
 
-test "a restart doesn't acknowledge a quench" {
+test "a restart doesn't acknowledge a quench, refill the helium or cool the coil" {
   with_server(() => {
     rehearse(["HEATER ON", "SKIP 30", "RAMP 100", "SKIP 200", "QUENCH"])
     record = send("ann", "RECORD").trim_prefix("OK ")
@@ -193,6 +203,7 @@ test "a restart doesn't acknowledge a quench" {
 
     status = send("bob", "STATUS")
     expect status.starts_with("OK state=quenched ") and status.ends_with(record)
+    expect status.contains(" helium=968.700 coil=6.200 ")
   })
 }
 
