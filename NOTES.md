@@ -24,4 +24,4 @@
 - Repeating a heater command, HOLD, FILL or RESET succeeds and changes nothing. Reversing the heater starts the whole wait again.
 - Only the latest quench's record is kept. Its `at` is the real time at which it was simulated, even inside a SKIP.
 - A restart doesn't acknowledge a quench, refill the helium or cool the coil.
-- A blank line gets no reply. A client that's silent for an hour, or takes a minute over one line, is disconnected, and any ramp goes on.
+- A blank line gets no reply, and a line that never ends isn't run. A client that's silent for an hour, or takes a minute over one line, is disconnected, and any ramp goes on.
