@@ -314,6 +314,15 @@ test "a ramp runs at the chosen speed, with nobody connected" {
   })
 }
 
+test "on a slow disk, a ramp still arrives when its plan said" {
+  with_server_at(1, () => {
+    expect send("ann", "RAMP 50").starts_with("OK seconds=100 ")
+    set_disk_fault(:slow(250ms))
+    wait(101s)
+    expect poll_amps("output") == 50
+  })
+}
+
 test "at top speed, a ramp stops at its target" {
   with_server_at(3_600, () => {
     rehearse(["HEATER ON", "SKIP 30", "RAMP 321.123"])
