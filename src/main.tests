@@ -317,9 +317,37 @@ test "a ramp runs at the chosen speed, with nobody connected" {
 test "on a slow disk, a ramp still arrives when its plan said" {
   with_server_at(1, () => {
     expect send("ann", "RAMP 50").starts_with("OK seconds=100 ")
-    set_disk_fault(:slow(250ms))
+    set_disk_fault(:slow(100ms))  // A minute in, one save waits for seven syncs.
     wait(101s)
     expect poll_amps("output") == 50
+  })
+}
+
+type SyncMs = Int where 0 <= it <= 980  // The rest of a save takes a few milliseconds too.
+type StallSeconds = Int where 1 <= it <= 9
+
+test "time keeps pace while each save takes under a second" (syncs: [SyncMs; 8]) {
+  with_server_at(1, () => {
+    rehearse(["RAMP 200"])
+    for ms in syncs {
+      set_disk_fault(:slow(ms * 1ms))
+      wait(2s)
+    }
+
+    set_disk_fault(:ok)
+    wait(4s)
+    expect poll_amps("output") == 10
+  })
+}
+
+test "a longer save loses just the seconds that it spans" (stall: StallSeconds, ms: SyncMs) {
+  with_server_at(1, () => {
+    rehearse(["RAMP 200"])
+    set_disk_fault(:slow(stall * 1s + ms * 1ms))
+    wait(1s)
+    set_disk_fault(:ok)
+    wait(19s)
+    expect poll_amps("output").units == 500 * (20 - stall)
   })
 }
 
