@@ -16,7 +16,7 @@
 
 ## Other rules
 - Simulated time moves once in each real second, by `--speed` seconds, so the first step of a ramp may come at any point in its first real second.
-- Time stands still while the server is stopped or can't save, and never catches up. Polls still get the last saved state.
+- Time stands still while the server is stopped or can't save, and never catches up. A save that takes over a second loses the whole seconds that it spans. Polls still get the last saved state.
 - The server doesn't start if it can't save its restart.
 - A step of a ramp ends at a band's edge, so each leg takes a whole number of seconds, rounded up.
 - A ramp's progress is the share of its time that has passed.

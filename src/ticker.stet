@@ -7,13 +7,17 @@ import ./state { database }
 pub type Speed = Int where 0 <= it <= 3_600, "has to be from 0 to 3600"
 
 // Runs until it's canceled. Each step is saved like a command, so a poll never shows a current that
-// a crash could lose. A step that's late or can't be saved isn't made up for, since catching up
+// a crash could lose. A step that's missed or can't be saved isn't made up for, since catching up
 // would look like a ramp that's over its limit.
 pub fn run(speed: Speed) {
   if speed == 0 { return }
 
-  var is_stalled = false
-  while tasks.sleep(1s) is :woke {
+  var is_stalled = false, due = Clock.monotonic()
+  loop {
+    now = Clock.monotonic()
+    due = next_due(due, now)
+    if tasks.sleep(due - now) is not :woke { return }
+
     database.change(rules.no_caller(), (state, tx) => state.supply.advance(speed, tx.now)) catch e {
       if not is_stalled and not tasks.is_canceled() {
         Log.line("time stands still until it can be saved: {e}")
@@ -26,4 +30,10 @@ pub fn run(speed: Speed) {
     if is_stalled { Log.line("time is passing again") }
     is_stalled = false
   }
+}
+
+// Steps are due on whole seconds from the start, so the time that one takes doesn't delay the next.
+fn next_due(last_due: MonotonicTime, now: MonotonicTime) -> MonotonicTime {
+  missed = max(now - last_due, 0s).round_down(1s)
+  last_due + missed + 1s
 }
