@@ -5,6 +5,7 @@
 - **May a ramp go faster while the magnet is disconnected?** Real supplies allow it. SPEC.md says that no ramp exceeds its band's rate, so here it doesn't.
 - **How close is a match?** SPEC.md gives no tolerance, so the currents have to be equal, to the milliamp.
 - **Which magnet is it?** SPEC.md gives no numbers. Ours are invented, for a 3 T magnet of one polarity.
+- **Should requests that are sent together be answered one by one?** Here their replies go out together, after the last is saved. So a slow disk delays them all, and a crash can leave many commands saved but unanswered. Simply sending each at once would cut off a script whose sender has hung up, perhaps with the heater on.
 
 ## Rules that must always hold
 1. The heater never turns on unless the supply's current matches the magnet's.
@@ -25,3 +26,4 @@
 - Only the latest quench's record is kept. Its `at` is the real time at which it was simulated, even inside a SKIP.
 - A restart doesn't acknowledge a quench, refill the helium or cool the coil.
 - A blank line gets no reply, and a line that never ends isn't run. A client that's silent for an hour, or takes a minute over one line, is disconnected, and any ramp goes on.
+- Requests that arrive together are run in order, even after a refusal. If their sender hangs up, they still run, up to 64 KB of replies (about 400 commands).

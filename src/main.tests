@@ -3,7 +3,7 @@ import tasks
 import time
 import server/scenarios {
   checkpoint, close, kill, move_clock, power_loss, send_sigterm, set_disk_fault, start, wait,
-  write_bytes,
+  write_bytes, write_bytes_until,
 }
 import ./units { Amps }
 
@@ -84,6 +84,31 @@ test "a command whose sync fails isn't said to have had no effect" {
     expect reply.bytes()
       == "ERR unconfirmed the command may or may not have been saved, so check with STATUS\n"
     expect reply.is_closed()
+  })
+}
+
+const script: Str = "HEATER ON\nSKIP 30\nRAMP 100\nRAMP 5\nSKIP 200\nSTATUS\nHEATER OFF\nSKIP 60\n"
+
+test "requests that are sent together are each answered, in order" {
+  with_server(() => {
+    set_disk_fault(:slow(200ms))
+    replies = write_bytes_until("ann", script, 10s, reply => reply.contains("switch=closed"))
+    expect replies.bytes().utf8_lossy().lines().map(line => line.words().get(1) else "") == [
+      "state=settling", "state=holding", "seconds=200", "ramping", "state=holding", "state=holding",
+      "state=settling", "state=holding",
+    ]
+  })
+}
+
+// Flushing each reply would break this, since the second write fails and ends the connection.
+test "a short script is run to its end, even if its sender hangs up at once" {
+  with_server(() => {
+    set_disk_fault(:slow(200ms))
+    _ = write_bytes("ann", script, 10ms)
+    close("ann")
+    wait(10s)
+    expect send("bob", "STATUS")
+      .contains(" magnet=100.000 field=0.600000 heater=off switch=closed ")
   })
 }
 
