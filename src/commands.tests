@@ -148,6 +148,7 @@ test "a ramp can be too slow for even a full vessel" {
   var supply = Supply()
   expect shows(supply.send(["PLAN 500 0.001"]), "seconds=500000 helium_needed=2500.000")
   expect supply.send(["RAMP 500 0.001"]) fails Refusal.low_helium
+  expect Refusal.low_helium.explanation.contains("faster")
 }
 
 test "a magnet that is left alone loses no helium" {
