@@ -1,4 +1,5 @@
 // Rehearsals, as an engineer would type them.
+import ./units { Amps, Current }
 
 // Sends each line in turn, and returns the reply to the last.
 fn Supply.send(edit self, lines: [Str]) -> Text {
@@ -229,4 +230,40 @@ test "pressing the button again doesn't overwrite the record" {
   _ = supply.send(["QUENCH"])
   expect supply.send(["QUENCH"]) fails Refusal.no_current
   expect shows(supply.send(["RECORD"]), "dumped=10.000")
+}
+
+// ## Advice
+
+// Sends a line, and does what each refusal says to. Returns whether it was accepted in the end.
+fn Supply.insist(edit self, request: Str) -> Bool {
+  var line = Text(request)
+  for _ in Refusal.all {
+    _ = @send([line]) catch Refusal(reason) {
+      advice = reason.explanation
+      if advice.contains("faster") { line = line.words().list().first_items(2).join(" ") }
+      if advice.cut_text("send ").1 is some(rest) {
+        _ = @send([rest.cut(' ').0])
+      } else if advice.contains("ramp to that") {
+        if not @insist("RAMP {@magnet}") { return false }
+        _ = @send(["SKIP 3000"])
+      } else {
+        _ = @send(["SKIP 600"])
+      }
+
+      continue
+    }
+
+    return true
+  }
+
+  false
+}
+
+type Milliamps = Int where 1 <= it <= 600
+
+test "an engineer who follows each refusal's advice gets through" (to: Current, rate: Milliamps) {
+  var supply = persistent_at("500")
+  setup = each("STATUS", "RAMP 100", "QUENCH", "RAMP 1,SKIP 80000", "RAMP 500,SKIP 3000,HEATER ON")
+  _ = supply.send(setup.split(',').list())
+  expect supply.insist(each("HEATER ON", "HEATER OFF", "RAMP {to} {Amps.units(rate)}"))
 }
