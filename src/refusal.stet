@@ -3,7 +3,7 @@ pub table Refusal | explanation: Str {
   ramping         | "a ramp is running, so wait for it or send HOLD"
   settling        | "the switch is still warming or cooling"
   mismatch        | "the output differs from the magnet's current, so ramp to that first"
-  low_helium      | "the ramp would end with less than 500 L of helium, so send FILL"
+  low_helium      | "the ramp would end with less than 500 L of helium, so send FILL or go faster"
   coil_warm       | "the coil is above 5 K, so wait for it to cool"
   quenched        | "the magnet has quenched, so read STATUS and send RESET"
   no_current      | "the magnet has no current to dump"
