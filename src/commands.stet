@@ -31,6 +31,7 @@ pub fn run(edit supply: Supply, command: Command, now: Moment) -> Text fails Ref
   }
 
   claim if old supply.is_tripped and command is not :reset { supply.is_tripped }
+  claim command is :quench | :skip(_) or has_no_side_effect(old supply, supply, command)
 
   // Refusing everything would keep those rules, so these say what has to be done.
   claim succeeds == is_allowed(old supply, command)
@@ -54,6 +55,16 @@ pub fn run(edit supply: Supply, command: Command, now: Moment) -> Text fails Ref
   }
 
   replies.status(supply)
+}
+
+// A command leaves alone everything that it isn't for.
+spec fn has_no_side_effect(before: Supply, after: Supply, command: Command) -> Bool {
+  (after.output, after.magnet, after.coil) == (before.output, before.magnet, before.coil)
+    and after.last_quench == before.last_quench
+    and (after.ramp == before.ramp or command is :ramp(_) | :hold)
+    and (after.switch == before.switch or command is :heater_on | :heater_off)
+    and (after.helium == before.helium or command is :fill)
+    and (after.is_tripped == before.is_tripped or command is :reset)
 }
 
 // README.md's table of refusals.
