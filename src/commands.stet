@@ -3,7 +3,7 @@ import ./protocol { Command, Query }
 import ./refusal { Refusal }
 import ./replies
 import ./safety
-import ./supply { has_run_its_course, helium_for, Supply }
+import ./supply { has_dumped, has_run_its_course, helium_for, Supply }
 
 pub fn answer(supply: Supply, query: Query) -> Text {
   claim if query is :status { result == replies.status(supply) }
@@ -31,7 +31,6 @@ pub fn run(edit supply: Supply, command: Command, now: Moment) -> Text fails Ref
   }
 
   claim if old supply.is_tripped and command is not :reset { supply.is_tripped }
-  claim command is :quench | :skip(_) or has_no_side_effect(old supply, supply, command)
 
   // Refusing everything would keep those rules, so these say what has to be done.
   claim succeeds == is_allowed(old supply, command)
@@ -59,6 +58,7 @@ pub fn run(edit supply: Supply, command: Command, now: Moment) -> Text fails Ref
 
 // A command leaves alone everything that it isn't for.
 spec fn has_no_side_effect(before: Supply, after: Supply, command: Command) -> Bool {
+  if command is :quench | :skip(_) { return true }  // `is_done` gives their whole effect.
   (after.output, after.magnet, after.coil) == (before.output, before.magnet, before.coil)
     and after.last_quench == before.last_quench
     and (after.ramp == before.ramp or command is :ramp(_) | :hold)
@@ -84,14 +84,14 @@ spec fn is_allowed(supply: Supply, command: Command) -> Bool {
 }
 
 // README.md's table of commands.
-spec fn is_done(before: Supply, after: Supply, command: Command, now: Moment) -> Bool {
-  match command {
+pub spec fn is_done(before: Supply, after: Supply, command: Command, now: Moment) -> Bool {
+  has_no_side_effect(before, after, command) and match command {
     :ramp(course) => after.output == course.target or after.ramp?.course == course
     :hold => after.ramp is none
     :heater_on => after.switch is :warming(_) | :open
     :heater_off => after.switch is :cooling(_) | :closed
     :fill => after.helium == 1_000
-    :quench => safety.has_recorded(after, before.magnet) and after.magnet == 0
+    :quench => safety.has_recorded(after, before.magnet) and has_dumped(before, after, :button, now)
     :reset => not after.is_tripped
     :skip(seconds) => after == before.after_ticks(seconds, now)
   }

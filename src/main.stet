@@ -9,8 +9,16 @@ import server/listener
 import server/rules
 import server/saved_state
 import ./state { database }
+import ./supply { has_restarted, Supply }
 import ./talk
 import ./ticker
+
+// Only a restart, a client's command and the clock change the supply. Each has its own claim.
+claim never uses saved_state.Database.change except [restart_supply, talk.respond, ticker.step]
+
+// The saved rules let a restart drop the output at once, so there's none while clients are served.
+claim never uses Supply.restart except [restart_supply]
+claim before restart_supply() { not listener.serve called }
 
 // Simulates the power supply of a scanner's magnet, and takes text commands over TCP.
 data Options is cli.Cli {
@@ -22,6 +30,8 @@ data Options is cli.Cli {
 // This is saved before anyone can connect, so nobody sees the last run's output or heater.
 fn restart_supply() {
   database.change(rules.no_caller(), (state, tx) => {
+    claim has_restarted(old state.supply, state.supply)
+
     tx.allow_when_full()
     state.supply.restart()
   })

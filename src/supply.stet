@@ -51,10 +51,14 @@ pub Supply is store.Row
 
 pub fn Supply.new() -> Supply { Supply {} }
 
-// Leaves things as a power cut does. The switch has closed on whatever the magnet was carrying, and
-// the supply comes back with no output.
+// A restart is a power cut. The switch has closed on whatever the magnet was carrying, and the
+// supply comes back with no output.
+pub spec fn has_restarted(before: Supply, after: Supply) -> Bool {
+  after == Supply { ..before, output: 0, switch: :closed, ramp: none }
+}
+
 pub fn Supply.restart(edit self) {
-  claim self == Supply { ..old self, output: 0, switch: :closed, ramp: none }
+  claim has_restarted(old self, self)
 
   @ramp = none
   @switch = :closed
@@ -141,6 +145,19 @@ fn Supply.load(self) -> Load {
 }
 
 // ## Quenches
+
+// All that a quench does.
+pub spec fn has_dumped(before: Supply, after: Supply, cause: Cause, now: Moment) -> Bool {
+  record = quenches.dump(before.magnet, before.helium, before.coil, cause, now)
+  after.is_tripped
+    and after.last_quench == record
+    and after.output == 0
+    and after.magnet == 0
+    and after.ramp is none
+    and after.switch == before.switch.unheated()
+    and after.helium == before.helium - record.helium_lost
+    and after.coil == record.peak
+}
 
 // The emergency button, which quenches the magnet on purpose.
 pub fn Supply.press_quench_button(edit self, now: Moment) fails Refusal {

@@ -51,10 +51,13 @@ pub fn handle_connection(edit connection: listener.Connection) {
 fn respond(request: Request) -> Text {
   match request {
     :query(query) => commands.answer(database.state().supply, query)
-    :command(command) => database.change(
-      rules.no_caller(),
-      (state, tx) => commands.run(edit state.supply, command, tx.now),
-    )
+    :command(command) => database.change(rules.no_caller(), (state, tx) => {
+      claim if succeeds {
+        commands.is_done(old state.supply, state.supply, command, tx.now)
+      }
+
+      commands.run(edit state.supply, command, tx.now)
+    })
   }
 }
 

@@ -18,7 +18,7 @@ pub fn run(speed: Speed) {
     due = next_due(due, now)
     if tasks.sleep(due - now) is not :woke { return }
 
-    database.change(rules.no_caller(), (state, tx) => state.supply.advance(speed, tx.now)) catch e {
+    step(speed) catch e {
       if not is_stalled and not tasks.is_canceled() {
         Log.line("time stands still until it can be saved: {e}")
       }
@@ -30,6 +30,14 @@ pub fn run(speed: Speed) {
     if is_stalled { Log.line("time is passing again") }
     is_stalled = false
   }
+}
+
+fn step(speed: Speed) {
+  database.change(rules.no_caller(), (state, tx) => {
+    claim state.supply == (old state.supply).after_ticks(speed, tx.now)
+
+    state.supply.advance(speed, tx.now)
+  })
 }
 
 // Steps are due on whole seconds from the start, so the time that one takes doesn't delay the next.
