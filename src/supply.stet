@@ -305,6 +305,16 @@ fn Supply.tick(edit self, now: Moment) {
   // A cold coil that is well under the liquid never quenches by itself.
   claim if old @coil <= 5 and old @helium >= 401 { not has_quenched(old self, self) }
 
+  // A coil that overheats does quench, and no other does.
+  spec helium_left = cryostat.after_boiling(old @helium, (old self).load().boil_off())
+  spec coil_reached = cryostat.next_temperature(old @coil, helium_left, (old self).load())
+
+  claim has_quenched(old self, self) == quenches.is_overheated(coil_reached, old @magnet)
+  claim if has_quenched(old self, self) {
+    record = quenches.dump(old @magnet, helium_left, coil_reached, :overheated, now)
+    @last_quench == record and @helium == helium_left - record.helium_lost and @coil == record.peak
+  }
+
   // **Records.** A quench records the current that was lost, and time doesn't erase that.
   claim if has_quenched(old self, self) { has_recorded(self, old @magnet) }
   claim has_quenched(old self, self)
