@@ -85,11 +85,12 @@ spec fn is_allowed(supply: Supply, command: Command) -> Bool {
 
 // README.md's table of commands.
 pub spec fn is_done(before: Supply, after: Supply, command: Command, now: Moment) -> Bool {
+  was_heated = before.switch is :warming(_) | :open
   has_no_side_effect(before, after, command) and match command {
     :ramp(course) => after.output == course.target or after.ramp?.course == course
     :hold => after.ramp is none
-    :heater_on => after.switch is :warming(_) | :open
-    :heater_off => after.switch is :cooling(_) | :closed
+    :heater_on => after.switch == if was_heated { before.switch } else { :warming(30) }
+    :heater_off => after.switch == if was_heated { :cooling(60) } else { before.switch }
     :fill => after.helium == 1_000
     :quench => safety.has_recorded(after, before.magnet) and has_dumped(before, after, :button, now)
     :reset => not after.is_tripped

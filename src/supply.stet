@@ -6,7 +6,7 @@ import ./quenches { Cause, Quench }
 import ./ramps { Course }
 import ./refusal { Refusal }
 import ./safety { has_kept_to_limits, has_quenched, has_recorded }
-import ./switch { Switch }
+import ./switch { has_counted_down, Switch }
 import ./units { Current, Litres }
 
 // A ramp that is running. Its start is only kept to show its progress.
@@ -243,6 +243,9 @@ pub fn Supply.advance(edit self, seconds: Size, now: Moment) {
   // However long it's left, a disconnected magnet keeps its current or records its loss.
   claim if old @switch is :closed { @magnet == old @magnet or has_recorded(self, old @magnet) }
 
+  // The switch settles in just the time that it had left.
+  claim has_quenched(old self, self) or has_counted_down(old @switch, @switch, seconds)
+
   // Time never erases a quench's record, or acknowledges it.
   claim safety.keeps_the_record(old self, self) and (@is_tripped or not old @is_tripped)
 
@@ -250,6 +253,7 @@ pub fn Supply.advance(edit self, seconds: Size, now: Moment) {
     invariant self == (old self).after_ticks(elapsed, now)
     invariant has_kept_to_limits(old self, self, min(elapsed, ramp_left))
     invariant has_run_its_course(old self, self, elapsed)
+    invariant has_quenched(old self, self) or has_counted_down(old @switch, @switch, elapsed)
     invariant safety.keeps_the_record(old self, self) and (@is_tripped or not old @is_tripped)
     invariant if old @switch is :closed {
       @switch is :closed and (@magnet == old @magnet or has_recorded(self, old @magnet))

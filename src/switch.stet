@@ -33,3 +33,13 @@ pub fn Switch.after_a_second(self) -> Switch {
     :closed | :open => self
   }
 }
+
+// What this many seconds do to a switch whose heater is left alone.
+pub spec fn has_counted_down(before: Switch, after: Switch, seconds: Int) -> Bool {
+  match before {
+    :warming(left) if seconds < left => after is :warming(rest) and rest == left - seconds
+    :cooling(left) if seconds < left => after is :cooling(rest) and rest == left - seconds
+    :warming(_) | :open => after is :open
+    :cooling(_) | :closed => after is :closed
+  }
+}
