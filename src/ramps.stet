@@ -64,6 +64,9 @@ pub fn Course.seconds(self, from: Current) -> Size {
   claim (result == 0) == (from == @target)
   claim result <= 500_000  // That's all the way at a milliamp a second.
 
+  // With no rate of its own, it's as fast as may be. Only its first and last legs are rounded up.
+  claim if @max_rate is none { result <= least_seconds(from, @target) + 1 }
+
   Band.all.sum(band => @leg_in(band, from).seconds())
 }
 
