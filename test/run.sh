@@ -30,15 +30,22 @@ expect_reply() {
   [[ $reply == $2 ]] || fail "$1 gave $reply"
 }
 
+# Runs another server with the arguments after $2. It has to exit with $1, and $2 says why.
+expect_exit() {
+  local code=0
+  timeout 20 "$PROGRAM" "${@:3}" || code=$?
+  [ $code = "$1" ] || fail "$2 exited with $code"
+}
+
 start_server --speed 0
 expect_reply STATUS 'OK *output=0.000 magnet=0.000 *'
 for request in 'HEATER ON' 'SKIP 30' 'RAMP 500' 'SKIP 3000' 'HEATER OFF' 'SKIP 60'; do
   expect_reply "$request" 'OK *'
 done
 
-code=0
-timeout 20 "$PROGRAM" --listen 127.0.0.1:0 || code=$?
-[ $code = 3 ] || fail "a second supply on the same magnet exited with $code"
+expect_exit 3 'a second supply on the same magnet' --listen 127.0.0.1:0
+expect_exit 2 'a bad option' --listen 127.0.0.1:0 --speed 3601
+expect_exit 1 'a busy port' --listen "127.0.0.1:$PORT" --data other
 expect_reply STATUS 'OK *output=500.000 magnet=500.000 *'
 
 kill -9 "$pid"
@@ -76,3 +83,24 @@ for client in "${clients[@]}"; do wait "$client"; done
 
 kill "$pid"
 wait "$pid" || fail "the server didn't exit cleanly on SIGTERM"
+
+# With few file descriptors, a newcomer is turned away, and those who are connected carry on.
+ulimit -n 128
+start_server --speed 0
+expect_reply STATUS 'OK *'
+exec 4<&3
+for _ in $(seq 100); do
+  exec {kept}<&3
+  connect
+  ask STATUS
+  [[ $reply == OK* ]] || break
+done
+[[ $reply == 'ERR full '* ]] || fail "a full server gave $reply"
+exec 3<&4
+expect_reply RESET 'OK state=holding *'
+kill "$pid"
+wait "$pid"
+
+# Damaged data isn't taken for a new magnet.
+for file in data/*; do echo damaged > "$file"; done
+expect_exit 4 'damaged data' --listen 127.0.0.1:0
