@@ -6,6 +6,8 @@
 - **How close is a match?** SPEC.md gives no tolerance, so the currents have to be equal, to the milliamp.
 - **Which magnet is it?** SPEC.md gives no numbers. Ours are invented, for a 3 T magnet of one polarity.
 - **Should requests that are sent together be answered one by one?** Here their replies go out together, after the last is saved. So a slow disk delays them all, and a crash can leave many commands saved but unanswered. Simply sending each at once would cut off a script whose sender has hung up, perhaps with the heater on.
+- **Should the server start when its data may be missing?** If the newest saved change is damaged, the store takes it for an unfinished write, logs that and goes back one change, which can lose a current that a poll showed. With no data, as when it's run from another folder, it logs a warning and starts a new magnet at 0 A. `DATA_THERE=1` in its environment refuses the second, and refusing the first would also stop it after some power cuts.
+- **May a magnet be run down on less than 500 L?** SPEC.md only asks for enough helium to finish. Here every ramp has to end with our reserve of 500 L, so a magnet that's short of it needs FILL or QUENCH first.
 
 ## Rules that must always hold
 1. The heater never turns on unless the supply's current matches the magnet's.
