@@ -16,9 +16,10 @@ import ./ticker
 // Only a restart, a client's command and the clock change the supply. Each has its own claim.
 claim never uses saved_state.Database.change except [restart_supply, talk.respond, ticker.step]
 
-// The saved rules let a restart drop the output at once, so there's none while clients are served.
+// The saved rules let a restart drop the output at once, so there's just one, before any client.
 claim never uses Supply.restart except [restart_supply]
-claim before restart_supply() { not listener.serve called }
+claim before restart_supply() { not restart_supply called }
+claim before listener.serve(host: _) { restart_supply returned _ }
 
 // Simulates the power supply of a scanner's magnet, and takes text commands over TCP.
 data Options is cli.Cli {
