@@ -87,7 +87,7 @@ spec fn is_allowed(supply: Supply, command: Command) -> Bool {
 pub spec fn is_done(before: Supply, after: Supply, command: Command, now: Moment) -> Bool {
   was_heated = before.switch is :warming(_) | :open
   has_no_side_effect(before, after, command) and match command {
-    :ramp(course) => after.output == course.target or after.ramp?.course == course
+    :ramp(course) => after.ramp?.course == if after.output == course.target { none } else { course }
     :hold => after.ramp is none
     :heater_on => after.switch == if was_heated { before.switch } else { :warming(30) }
     :heater_off => after.switch == if was_heated { :cooling(60) } else { before.switch }

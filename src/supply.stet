@@ -51,8 +51,8 @@ pub Supply is store.Row
 
 pub fn Supply.new() -> Supply { Supply {} }
 
-// A restart is a power cut. The switch has closed on whatever the magnet was carrying, and the
-// supply comes back with no output.
+// Things are as a power cut leaves them. The switch has closed on whatever the magnet was carrying,
+// and the supply comes back with no output.
 pub spec fn has_restarted(before: Supply, after: Supply) -> Bool {
   after == Supply { ..before, output: 0, switch: :closed, ramp: none }
 }
