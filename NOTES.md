@@ -1,13 +1,7 @@
 # Notes
 
 ## Open questions
-- **What does a restart do to a ramp?** SPEC.md only says that the magnet's current survives. Here a restart is a power cut: the ramp is dropped, the heater goes off, the switch closes on the current that was last saved, and the output comes back at 0 A.
-- **May a ramp go faster while the magnet is disconnected?** Real supplies allow it. SPEC.md says that no ramp exceeds its band's rate, so here it doesn't.
-- **How close is a match?** SPEC.md gives no tolerance, so the currents have to be equal, to the milliamp.
-- **Which magnet is it?** SPEC.md gives no numbers. Ours are invented, for a 3 T magnet of one polarity.
-- **Should requests that are sent together be answered one by one?** Here their replies go out together, after the last is saved. So a slow disk delays them all, and a crash can leave many commands saved but unanswered. Simply sending each at once would cut off a script whose sender has hung up, perhaps with the heater on.
-- **Should the server start when its data may be missing?** If the newest saved change is damaged, the store takes it for an unfinished write, logs that and goes back one change, which can lose a current that a poll showed. With no data, as when it's run from another folder, it logs a warning and starts a new magnet at 0 A. `DATA_THERE=1` in its environment refuses the second, and refusing the first would also stop it after some power cuts.
-- **May a magnet be run down on less than 500 L?** SPEC.md only asks for enough helium to finish. Here every ramp has to end with our reserve of 500 L, so a magnet that's short of it needs FILL or QUENCH first.
+None. The owner has settled the seven that were here, and the answers are at the end.
 
 ## Rules that must always hold
 1. The heater never turns on unless the supply's current matches the magnet's.
@@ -16,6 +10,10 @@
 4. While the switch is closed, nothing but a quench changes the magnet's current.
 5. A restart never changes the magnet's current, and never loses a current that a poll has shown.
 6. A quench always leaves a record, which polls show until someone acknowledges it.
+7. A job (what FIELD starts) that's accepted and left alone ends, without a quench, in just the time and helium that it quoted, with the magnet at the new current, the switch closed and the output at 0.
+8. Every second of a job keeps rules 1 to 6, and they're checked as firmly as outside one.
+9. A job goes the same way however SKIP or `--speed` cuts up its time, even when one SKIP spans it all.
+10. An ended job never resumes, and only the next accepted FIELD changes its record.
 
 ## Other rules
 - Simulated time moves once in each real second, by `--speed` seconds, so the first step of a ramp may come at any point in its first real second.
@@ -29,3 +27,16 @@
 - A restart doesn't acknowledge a quench, refill the helium or cool the coil.
 - A blank line gets no reply, and a line that never ends isn't run. A client that's silent for an hour, or takes a minute over one line, is disconnected, and any ramp goes on.
 - Requests that arrive together are run in order, even after a refusal. If their sender hangs up, they still run, up to 64 KB of replies (about 400 commands).
+- A field is read as a current is, so zeros after its sixth decimal don't count.
+- A QUENCH that's refused for `no_current` doesn't end a job.
+- In the second that one step of a job ends, the job is already in the next, and that's the step that JOB shows if it's ended then.
+- FIELD's `low_helium` has the same explanation as RAMP's, though it's about the whole job.
+
+### Settled by the owner
+- A restart is a power cut: any ramp is dropped, the heater goes off, the switch closes on the current that was last saved, and the output comes back at 0 A.
+- A ramp keeps to its band's rate even while the magnet is disconnected.
+- Two currents match only if they're equal, to the milliamp.
+- The magnet is the one in README.md, of 3 T and one polarity, and its numbers are invented.
+- The replies to requests that are sent together go out together, after the last is saved. So a slow disk delays them all, and a crash can leave many commands saved but unanswered.
+- The server starts even if its data may be missing. If the newest saved change is damaged, it logs that and goes back one change, which can lose a current that a poll showed. With no data, it logs a warning and starts a new magnet at 0 A, unless `DATA_THERE=1` is in its environment.
+- Every ramp has to end with the reserve of 500 L, even one that runs the magnet down, so a magnet that's short of it needs FILL or QUENCH first.
