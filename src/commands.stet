@@ -11,6 +11,7 @@ pub fn answer(supply: Supply, query: Query) -> Text {
   match query {
     :status => replies.status(supply)
     :plan(course) => replies.plan(supply, course)
+    :plan_field(course) => replies.plan_field(supply, course)
     :record => replies.record(supply)
     :help => "OK {protocol.forms.join(", ")}"
   }

@@ -55,7 +55,7 @@ test "HELP shows how each command is written" {
 
 test "a plan starts nothing" {
   var supply = Supply()
-  _ = supply.send(["PLAN 300"])
+  _ = supply.send(["PLAN 300", "PLAN FIELD 3"])
   expect supply == Supply()
 }
 
@@ -230,6 +230,40 @@ test "pressing the button again doesn't overwrite the record" {
   _ = supply.send(["QUENCH"])
   expect supply.send(["QUENCH"]) fails Refusal.no_current
   expect shows(supply.send(["RECORD"]), "dumped=10.000")
+}
+
+// ## Jobs
+
+test "a job's plan leaves out the steps that take no time" {
+  var supply = Supply()
+  expect supply.send(["PLAN FIELD 1"])
+    == "OK current=166.667 seconds=758 helium_needed=12.290 steps=warm:30,ramp:334,cool:60,park:334 refusal=none"
+  expect supply.send(["PLAN FIELD 0.000003"])
+    == "OK current=0.001 seconds=92 helium_needed=0.635 steps=warm:30,ramp:1,cool:60,park:1 refusal=none"
+  expect supply.send(["PLAN FIELD 0"])
+    == "OK current=0.000 seconds=0 helium_needed=0.000 steps=none refusal=none"
+}
+
+test "a magnet that already has the current isn't reconnected" {
+  var supply = persistent_at("250")
+  expect shows(supply.send(["RAMP 100", "SKIP 200", "PLAN FIELD 1.5 0.001"]), "steps=park:200")
+}
+
+test "a job is costed as if any ramp had stopped and the switch had settled" {
+  var supply = persistent_at("100")
+  expect shows(
+    supply.send(["RAMP 100", "SKIP 50", "PLAN FIELD 0"]),
+    "steps=match:150,warm:30,ramp:200,cool:60 refusal=ramping",
+  )
+  expect shows(
+    supply.send(["SKIP 150", "HEATER ON", "SKIP 10", "PLAN FIELD 0"]),
+    "steps=ramp:200,cool:60 refusal=settling",
+  )
+  expect shows(
+    supply.send(["HEATER OFF", "SKIP 10", "PLAN FIELD 0"]),
+    "steps=warm:30,ramp:200,cool:60 refusal=settling",
+  )
+  expect shows(supply.send(["PLAN FIELD 0.6"]), "steps=park:200 refusal=settling")
 }
 
 // ## Advice

@@ -1,6 +1,6 @@
 // The vessel of liquid helium that keeps the coil cold. Its cold head makes up for all the heat
 // that leaks in, so helium is only lost while the supply adds some more.
-import ./units { Kelvin, Litres }
+import ./units { Current, Kelvin, Litres }
 
 pub const capacity: Litres = 1_000
 pub const reserve: Litres = 500  // No ramp may end with less.
@@ -26,6 +26,11 @@ pub fn Load.boil_off(self) -> Litres {
 // The field follows a ramp only if the heater is holding the switch open.
 pub fn load_of_ramp(heater_is_on: Bool) -> Load {
   Load { leads_are_live: true, heater_is_on, field_is_changing: heater_is_on }
+}
+
+// With no ramp, the leads are only live if they carry a current.
+pub fn load_at_rest(output: Current, heater_is_on: Bool) -> Load {
+  Load { leads_are_live: output > 0, heater_is_on, field_is_changing: false }
 }
 
 // An empty vessel has nothing left to boil.

@@ -1,19 +1,29 @@
 // Reads a request from a line of text.
 import ./ramps { Course }
-import ./units { Amps, Current, Rate }
+import ./units { Amps, Current, Field, Rate, Tesla }
 
 const max_skip = 86_400
 
 // How each command is written, for HELP.
 pub const forms: [Str] = [
-  "STATUS", "PLAN amps [rate]", "RAMP amps [rate]", "HOLD", "HEATER ON|OFF", "FILL", "QUENCH",
-  "RECORD", "RESET", "SKIP seconds", "HELP",
+  "STATUS",
+  "PLAN amps [rate]",
+  "RAMP amps [rate]",
+  "HOLD",
+  "HEATER ON|OFF",
+  "FILL",
+  "QUENCH",
+  "RECORD",
+  "RESET",
+  "SKIP seconds",
+  "PLAN FIELD tesla [rate]",
+  "HELP",
 ]
 
 type SkipSeconds = Int where 1 <= it <= max_skip
 
 pub type Request = query(Query) | command(Command)
-pub type Query = status | plan(Course) | record | help
+pub type Query = status | plan(Course) | plan_field(Course) | record | help
 
 pub type Command =
   | ramp(Course)
@@ -29,6 +39,7 @@ pub table BadLine | explanation: Str {
   unknown         | "there's no such command"
   usage           | "the command has the wrong arguments, so see HELP"
   bad_current     | "a current is 0 to 500 A, with three decimals at most"
+  bad_field       | "a field is 0 to 3 T, with six decimals at most"
   bad_rate        | "a rate is at least 0.001 A/s, with three decimals at most"
   bad_seconds     | "a skip is 1 to 86400 whole seconds"
 }
@@ -37,6 +48,9 @@ pub fn parse(line: [u8]) -> Request fails BadLine {
   text = (line.utf8() else fail BadLine.unknown).upper_ascii()
   match text.words().list() {
     ["STATUS"] => :query(:status)
+    ["PLAN", "FIELD"] => fail BadLine.usage
+    ["PLAN", "FIELD", goal] => :query(:plan_field(parse_field_course(goal, none)))
+    ["PLAN", "FIELD", goal, rate] => :query(:plan_field(parse_field_course(goal, rate)))
     ["PLAN", target] => :query(:plan(parse_course(target, none)))
     ["PLAN", target, rate] => :query(:plan(parse_course(target, rate)))
     ["RECORD"] => :query(:record)
@@ -57,6 +71,16 @@ pub fn parse(line: [u8]) -> Request fails BadLine {
 
 fn parse_course(target: Str, rate: Str?) -> Course {
   Course { target: parse_current(target), max_rate: rate.map(word => parse_rate(word)) }
+}
+
+fn parse_field_course(goal: Str, rate: Str?) -> Course {
+  target = units.current_for(parse_field(goal))
+  Course { target, max_rate: rate.map(word => parse_rate(word)) }
+}
+
+fn parse_field(word: Str) -> Field {
+  tesla = Tesla.read(word) else fail BadLine.bad_field
+  Field.of(tesla) else fail BadLine.bad_field
 }
 
 fn parse_current(word: Str) -> Current {

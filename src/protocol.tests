@@ -8,6 +8,18 @@ test "a current is never rounded or brought into range" {
   expect parse("PLAN {word}") fails :bad_current
 }
 
+test "a field becomes the nearest milliamp, and may have a rate" {
+  expect parse("PLAN FIELD 3") == :query(:plan_field(Course { target: 500 }))
+  expect parse("plan field 1 .25")
+    == :query(:plan_field(Course { target: 166.667, max_rate: 0.25 }))
+  expect parse("PLAN FIELD 1 0") fails :bad_rate
+}
+
+test "a field is never rounded or brought into range" {
+  word = each("3.000001", "-1", "-0.000001", "1.0000001", "1e30", "99999999999999999999", "x")
+  expect parse("PLAN FIELD {word}{each("", " 0")}") fails :bad_field
+}
+
 test "a rate has to be more than zero" {
   expect parse("PLAN 1 {each("0", "-1", "0.0001", "fast")}") fails :bad_rate
 }
@@ -21,6 +33,7 @@ test "a known command with the wrong arguments isn't an unknown one" {
   expect parse(
     each("STATUS 1", "PLAN", "PLAN 1 2 3", "RAMP", "HOLD 1", "HEATER", "HEATER 1", "SKIP")
   ) fails :usage
+  expect parse(each("PLAN FIELD", "PLAN FIELD 1 2 3")) fails :usage
 }
 
 test "every command that HELP lists is known, even with too many arguments" {

@@ -1,4 +1,5 @@
 // Words the replies, each of which is one line.
+import ./jobs { Plan }
 import ./quenches { Quench }
 import ./ramps { Course }
 import ./supply { helium_for, Ramp, Supply }
@@ -63,6 +64,18 @@ fn describe_ramp(supply: Supply, course: Course) -> Text {
   route: Text = if legs.is_empty() { "none" } else { legs.join(",") }
   helium = helium_for(course, supply.output, supply.switch)
   "seconds={course.seconds(supply.output)} helium_needed={helium} legs={route}"
+}
+
+// Describes a job from where the supply is now, and says why it would be refused.
+pub fn plan_field(supply: Supply, course: Course) -> Text {
+  "OK {describe_quote(supply.quote(course))} refusal={supply.job_refusal(course)?.name else "none"}"
+}
+
+fn describe_quote(quote: Plan) -> Text {
+  steps = quote.steps().map(step => "{step.word}:{quote.seconds_in(step)}")
+  route: Text = if steps.is_empty() { "none" } else { steps.join(",") }
+  cost = "seconds={quote.seconds()} helium_needed={quote.helium()}"
+  "current={quote.course.target} {cost} steps={route}"
 }
 
 pub fn record(supply: Supply) -> Text {

@@ -2,6 +2,7 @@
 // through the interlocks here.
 import server/store
 import ./cryostat { Level, Load, Temperature }
+import ./jobs { Plan }
 import ./quenches { Cause, Quench }
 import ./ramps { Course }
 import ./refusal { Refusal }
@@ -102,10 +103,15 @@ pub fn helium_for(course: Course, output: Current, switch: Switch) -> Litres {
 }
 
 pub fn Supply.ramp_refusal(self, course: Course) -> Refusal? {
+  @refusal_to_start(helium_for(course, @output, @switch))
+}
+
+// Why a ramp or a job that needs this much helium can't start.
+fn Supply.refusal_to_start(self, helium_needed: Litres) -> Refusal? {
   if @is_tripped { return :quenched }
   if @ramp is not none { return :ramping }
   if @switch.seconds_to_settle() is not none { return :settling }
-  if @helium - helium_for(course, @output, @switch) < cryostat.reserve { return :low_helium }
+  if @helium - helium_needed < cryostat.reserve { return :low_helium }
   if @coil > cryostat.max_ramp_temperature { return :coil_warm }
   none
 }
@@ -130,6 +136,17 @@ pub fn Supply.hold(edit self) {
   @ramp = none
 }
 
+// ## Jobs
+
+// Costs a new job, as if any ramp had stopped and the switch had settled.
+pub fn Supply.quote(self, course: Course) -> Plan {
+  Plan { course, output: @output, magnet: @magnet, switch: @switch.settled() }
+}
+
+pub fn Supply.job_refusal(self, course: Course) -> Refusal? {
+  @refusal_to_start(@quote(course).helium())
+}
+
 // ## The cryostat
 
 pub fn Supply.fill(edit self) {
@@ -141,7 +158,7 @@ pub fn Supply.fill(edit self) {
 fn Supply.load(self) -> Load {
   heater_is_on = @switch.is_heated()
   if @ramp is not none { return cryostat.load_of_ramp(heater_is_on) }
-  Load { leads_are_live: @output > 0, heater_is_on, field_is_changing: false }
+  cryostat.load_at_rest(@output, heater_is_on)
 }
 
 // ## Quenches

@@ -1,8 +1,8 @@
 // The persistent switch, a short length of superconductor across the coil. While it's cold it
 // closes the loop, and the magnet ignores the supply. Its heater opens it.
 
-const warming_seconds = 30
-const cooling_seconds = 60
+pub const warming_seconds = 30
+pub const cooling_seconds = 60
 
 type Countdown = Int where 1 <= it <= cooling_seconds
 
@@ -24,6 +24,10 @@ pub fn Switch.heated(self) -> Switch {
 
 pub fn Switch.unheated(self) -> Switch {
   if @is_heated() { :cooling(cooling_seconds) } else { self }
+}
+
+pub fn Switch.settled(self) -> Switch {
+  if @is_heated() { :open } else { :closed }
 }
 
 pub fn Switch.after_a_second(self) -> Switch {
