@@ -1,4 +1,5 @@
-// Plans a job, which takes the magnet to a new current and leaves it on its own.
+// A job takes the magnet to a new current and leaves it on its own. This has its plan and its
+// record, and supply.stet runs it.
 import ./cryostat { Load }
 import ./ramps { Course }
 import ./switch { cooling_seconds, warming_seconds, Switch }
@@ -12,6 +13,16 @@ pub table Step | word: Str {
   cooling      | "cool"   // closes the switch
   parking      | "park"   // ramps the output to 0
 }
+
+pub type Outcome = running | done | held | quenched | restarted
+
+// The record of one job.
+pub data Job {
+  start: Current,  // what the magnet carried when it began
+  course: Course,
+  outcome: Outcome,
+  step: Step?,  // the one that it's in or ended in
+} where (step is none) == (outcome is :done)
 
 // What a job has left to do, from these readings. `course` is the one that the magnet has to take.
 pub data Plan { course: Course, output: Current, magnet: Current, switch: Switch }
@@ -41,6 +52,8 @@ fn Plan.load_in(self, step: Step) -> Load {
 }
 
 pub fn Plan.steps(self) -> List<Step> { Step.all.filter(step => @seconds_in(step) > 0) }
+
+pub fn Plan.first_step(self) -> Step? { Step.all.first_where(step => @seconds_in(step) > 0) }
 
 pub fn Plan.seconds(self) -> Size { Step.all.sum(step => @seconds_in(step)) }
 

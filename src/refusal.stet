@@ -1,5 +1,6 @@
 // Why the supply won't carry out a command. The client gets the case's name and its explanation.
 pub table Refusal | explanation: Str {
+  busy            | "a field change is running, so wait for it or send HOLD"
   ramping         | "a ramp is running, so wait for it or send HOLD"
   settling        | "the switch is still warming or cooling"
   mismatch        | "the output differs from the magnet's current, so ramp to that first"

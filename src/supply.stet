@@ -2,7 +2,7 @@
 // through the interlocks here.
 import server/store
 import ./cryostat { Level, Load, Temperature }
-import ./jobs { Plan }
+import ./jobs { Job, Outcome, Plan, Step }
 import ./quenches { Cause, Quench }
 import ./ramps { Course }
 import ./refusal { Refusal }
@@ -22,6 +22,7 @@ pub type Supply {
   pub readonly coil: Temperature = cryostat.boiling_point,
   pub readonly last_quench: Quench? = none,
   pub readonly is_tripped: Bool = false,  // from a quench until someone acknowledges it
+  pub readonly job: Job? = none,          // the latest one, even if it has ended
 }
   // **Matching.** Unless the switch is fully closed, the two currents are the same.
   claim @switch is :closed or @output == @magnet
@@ -61,6 +62,7 @@ pub spec fn has_restarted(before: Supply, after: Supply) -> Bool {
 pub fn Supply.restart(edit self) {
   claim has_restarted(old self, self)
 
+  @end_job(:restarted)
   @ramp = none
   @switch = :closed
   @output = 0
@@ -79,6 +81,7 @@ pub fn Supply.heater_on(edit self) fails Refusal {
   claim self == Supply { ..old self, switch: @switch }
 
   if @switch.is_heated() { return }
+  if @is_busy() { fail Refusal.busy }
   if @is_tripped { fail Refusal.quenched }
   if @ramp is not none { fail Refusal.ramping }
   if @output != @magnet { fail Refusal.mismatch }
@@ -91,6 +94,7 @@ pub fn Supply.heater_off(edit self) fails Refusal {
   claim self == Supply { ..old self, switch: @switch }
 
   if not @switch.is_heated() { return }
+  if @is_busy() { fail Refusal.busy }
   if @ramp is not none { fail Refusal.ramping }
   @switch = @switch.unheated()
 }
@@ -108,6 +112,7 @@ pub fn Supply.ramp_refusal(self, course: Course) -> Refusal? {
 
 // Why a ramp or a job that needs this much helium can't start.
 fn Supply.refusal_to_start(self, helium_needed: Litres) -> Refusal? {
+  if @is_busy() { return :busy }
   if @is_tripped { return :quenched }
   if @ramp is not none { return :ramping }
   if @switch.seconds_to_settle() is not none { return :settling }
@@ -129,22 +134,67 @@ pub fn Supply.start_ramp(edit self, course: Course) fails Refusal {
   if @output != course.target { @ramp = Ramp { start: @output, course } }
 }
 
-// Stops any ramp where it is.
+// Ends any job, and stops any ramp where it is.
 pub fn Supply.hold(edit self) {
   claim self == Supply { ..old self, ramp: none }
 
+  @end_job(:held)
   @ramp = none
 }
 
 // ## Jobs
 
+pub fn Supply.running_job(self) -> Job? {
+  if @job?.outcome == :running { @job } else { none }
+}
+
+pub fn Supply.is_busy(self) -> Bool { @running_job() is not none }
+
+// What's left of a job that takes the magnet along this course.
+pub fn Supply.plan(self, course: Course) -> Plan {
+  Plan { course, output: @output, magnet: @magnet, switch: @switch }
+}
+
 // Costs a new job, as if any ramp had stopped and the switch had settled.
 pub fn Supply.quote(self, course: Course) -> Plan {
-  Plan { course, output: @output, magnet: @magnet, switch: @switch.settled() }
+  Plan { ..@plan(course), switch: @switch.settled() }
 }
 
 pub fn Supply.job_refusal(self, course: Course) -> Refusal? {
   @refusal_to_start(@quote(course).helium())
+}
+
+pub fn Supply.start_job(edit self, course: Course) fails Refusal {
+  if @job_refusal(course) is some(reason) { fail reason }
+  @carry_on(@magnet, course)
+}
+
+// Begins a job's next step if none is under way, and records where the job has got to.
+fn Supply.carry_on(edit self, start: Current, course: Course) {
+  step = @plan(course).first_step()
+  if step is some(next) and @ramp is none and @switch.seconds_to_settle() is none {
+    @begin(next, course) catch _ { panic("an accepted job's steps are never refused") }
+  }
+
+  @job = Job { start, course, outcome: if step is none { :done } else { :running }, step }
+}
+
+// A job gives the commands that an engineer would, so it goes through the same interlocks.
+fn Supply.begin(edit self, step: Step, course: Course) fails Refusal {
+  match step {
+    :matching => @start_ramp(Course { target: @magnet })
+    :warming => @heater_on()
+    :ramping => @start_ramp(course)
+    :cooling => @heater_off()
+    :parking => @start_ramp(Course { target: 0 })
+  }
+}
+
+// A job that has already ended keeps its record.
+fn Supply.end_job(edit self, outcome: Outcome) {
+  require outcome is :held | :quenched | :restarted
+
+  if @running_job() is some(job) { @job = Job { ..job, outcome } }
 }
 
 // ## The cryostat
@@ -193,6 +243,7 @@ pub fn Supply.reset(edit self) {
 }
 
 fn Supply.quench(edit self, cause: Cause, now: Moment) {
+  @end_job(:quenched)
   record = quenches.dump(@magnet, @helium, @coil, cause, now)
   self = Supply {
     output: 0,
@@ -203,6 +254,7 @@ fn Supply.quench(edit self, cause: Cause, now: Moment) {
     coil: record.peak,
     last_quench: record,
     is_tripped: true,
+    job: @job,
   }
 }
 
@@ -306,8 +358,18 @@ fn Supply.after_tick(self, now: Moment) -> Supply {
   next
 }
 
-// Lets one second pass.
+// Lets one second pass. A job's next step begins in the second that the one before ends.
 fn Supply.tick(edit self, now: Moment) {
+  job = @running_job() else return @simulate_second(now)
+
+  // The job is set aside meanwhile, or its own commands would be refused as `busy`.
+  @job = none
+  @simulate_second(now)
+  @carry_on(job.start, job.course)
+}
+
+// What one second does to the supply and the magnet, whoever is at the controls.
+fn Supply.simulate_second(edit self, now: Moment) {
   // **Speed.** Short of a quench, the currents only move in a ramp, and within its band's limit.
   claim has_quenched(old self, self) or ramps.obeys_limits(old @output, @output)
   claim has_quenched(old self, self) or ramps.obeys_limits(old @magnet, @magnet)

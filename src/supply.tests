@@ -1,5 +1,5 @@
 // Compares a Supply with a plain model, on random rehearsals. The model shares no code with it. It
-// counts in thousandths, and costs a ramp by running it.
+// counts in thousandths, and costs a ramp or a job by running it.
 import random
 
 type ModelQuench {
@@ -10,6 +10,8 @@ type ModelQuench {
   boiled: Int,
   peak: Int,
 }
+
+type ModelJob { from: Int, goal: Int, rate: Int, outcome: Text, step: Text }
 
 type Model {
   output: Int = 0,
@@ -22,9 +24,12 @@ type Model {
   coil: Int = 4_200,
   is_tripped: Bool = false,
   record: ModelQuench? = none,
+  job: ModelJob? = none,
 }
 
 fn Model.is_ramping(self) -> Bool { @output != @target }
+
+fn Model.is_busy(self) -> Bool { @job is some(job) and job.outcome == "running" }
 
 fn Model.next_output(self) -> Int {
   // Each band has its bottom, its top and its limit.
@@ -69,9 +74,44 @@ fn Model.second(edit self, now: Moment) {
   if @is_heated { @magnet = @output }
   if @settling > 0 { @settling -= 1 }
   if @magnet > 0 and F64(@coil) >= 9_200.0 - F64(@magnet) / 125.0 { @quench(false, now) }
+  @take_next_steps()
+}
+
+// Goes down the list of steps, for as long as the present one is over.
+fn Model.take_next_steps(edit self) {
+  while @is_busy() and not @is_ramping() and @settling == 0 {
+    job = @job else return
+    step = match job.step {
+      "match" => "warm"
+      "warm" => "ramp"
+      "ramp" => "cool"
+      "cool" => "park"
+      else => ""
+    }
+
+    @enter(job, step)
+  }
+}
+
+fn Model.enter(edit self, job: ModelJob, step: Str) {
+  match step {
+    "match" => self = Model { ..self, target: @magnet, rate: 500 }
+    "warm" => self = Model { ..self, is_heated: true, settling: 30 }
+    "ramp" => self = Model { ..self, target: job.goal, rate: job.rate }
+    "cool" => self = Model { ..self, is_heated: false, settling: 60 }
+    "park" => self = Model { ..self, target: 0, rate: 500 }
+    else => {}
+  }
+
+  @job = ModelJob { ..job, step, outcome: if step == "" { "done" } else { "running" } }
+}
+
+fn Model.end_job(edit self, outcome: Str) {
+  if @is_busy() and @job is some(job) { @job = ModelJob { ..job, outcome } }
 }
 
 fn Model.quench(edit self, was_on_purpose: Bool, at: Moment) {
+  @end_job("quenched")
   joules = 20 * @magnet * @magnet / 1_000_000
   helium_left = max(@helium - joules / 8, 0)
   boiled = @helium - helium_left
@@ -82,8 +122,12 @@ fn Model.quench(edit self, was_on_purpose: Bool, at: Moment) {
   self = Model { ..self, output: 0, magnet: 0, target: 0, is_heated: false, is_tripped: true }
 }
 
+fn Model.is_ready(self) -> Bool {
+  not (@is_busy() or @is_tripped or @is_ramping() or @settling > 0 or @coil > 5_000)
+}
+
 fn Model.start_ramp(edit self, target: Int, rate: Int) -> Bool {
-  if @is_tripped or @is_ramping() or @settling > 0 or @coil > 5_000 { return false }
+  if not @is_ready() { return false }
 
   var trial = Model { ..self, target, rate }
   while trial.is_ramping() and trial.helium >= 500_000 { trial.second(Moment.epoch()) }
@@ -93,9 +137,25 @@ fn Model.start_ramp(edit self, target: Int, rate: Int) -> Bool {
   true
 }
 
+fn Model.start_job(edit self, goal: Int, rate: Int) -> Bool {
+  if not @is_ready() { return false }
+
+  first = if @is_heated { "ramp" } else if @magnet == goal { "park" } else { "match" }
+  var started = self
+  started.enter(ModelJob { from: @magnet, goal, rate, outcome: "", step: "" }, first)
+  started.take_next_steps()
+
+  var trial = copy started
+  while trial.is_busy() and trial.helium >= 500_000 { trial.second(Moment.epoch()) }
+  if trial.helium < 500_000 { return false }
+
+  self = started
+  true
+}
+
 fn Model.set_heater(edit self, is_on: Bool) -> Bool {
   if is_on == @is_heated { return true }
-  if @is_ramping() or @is_tripped or @output != @magnet { return false }
+  if @is_busy() or @is_ramping() or @is_tripped or @output != @magnet { return false }
   @is_heated = is_on
   @settling = if is_on { 30 } else { 60 }
   true
@@ -127,12 +187,21 @@ table Wait   | seconds: Size {
   overnight  | 40_000
 }
 
-type Action = ramp(Target, Pace) | heater(Bool) | hold | fill | button | reset | restart
+type Action =
+  | ramp(Target, Pace)
+  | job(Target, Pace)
+  | heater(Bool)
+  | hold
+  | fill
+  | button
+  | reset
+  | restart
 
 // Returns false if the action is refused.
 fn Model.act(edit self, action: Action, now: Moment) -> Bool {
   match action {
     :ramp(target, pace) => return @start_ramp(target.amps.units, pace.rate?.units else 500)
+    :job(target, pace) => return @start_job(target.amps.units, pace.rate?.units else 500)
     :heater(is_on) => return @set_heater(is_on)
     :hold => @target = @output
     :fill => @helium = 1_000_000
@@ -141,6 +210,9 @@ fn Model.act(edit self, action: Action, now: Moment) -> Bool {
     :restart => self = Model { ..self, output: 0, target: 0, is_heated: false, settling: 0 }
   }
 
+  if action is :hold { @end_job("held") }
+  if action is :restart { @end_job("restarted") }
+
   true
 }
 
@@ -148,6 +220,7 @@ fn Supply.act(edit self, action: Action, now: Moment) -> Refusal? {
   {
     match action {
       :ramp(target, pace) => @start_ramp(Course { target: target.amps, max_rate: pace.rate })
+      :job(target, pace) => @start_job(Course { target: target.amps, max_rate: pace.rate })
       :heater(is_on) => if is_on { @heater_on() } else { @heater_off() }
       :hold => @hold()
       :fill => @fill()
@@ -182,6 +255,13 @@ fn Supply.as_model(self, rate: Int) -> Model {
       boiled: quench.helium_lost.units,
       peak: quench.peak.units,
     }),
+    job: @job.map(job => ModelJob {
+      from: job.start.units,
+      goal: job.course.target.units,
+      rate: job.course.max_rate?.units else 500,
+      outcome: job.outcome.name,
+      step: job.step?.word else "",
+    }),
   }
 }
 
@@ -191,10 +271,11 @@ fn pick<T: Copy + Owned>(edit rng: random.Rng, choices: [T]) -> T {
 
 // Favors ramps and the heater, so that the magnet is often charged and often disconnected.
 fn random_action(edit rng: random.Rng) -> Action {
-  match rng.below(10) {
+  match rng.below(12) {
     0..=3 => :ramp(pick(edit rng, Target.all), pick(edit rng, Pace.all))
     4..=6 => :heater(rng.below(2) == 0)
     7 => :fill
+    8 | 9 => :job(pick(edit rng, Target.all), pick(edit rng, Pace.all))
     else => pick<Action>(edit rng, [:hold, :button, :reset, :reset, :restart])
   }
 }
@@ -203,8 +284,8 @@ fn random_action(edit rng: random.Rng) -> Action {
 test "a supply agrees with the model" {
   var rng = random.new(each(1, 2, 3)), supply = Supply(), model = Model {}
   var refusals = Set<Text>(), causes = Set<Text>(), helium_ran_out = Set<Bool>()
-  var coil_was_warmer = Set<Bool>()
-  for turn in 0..3_000 {
+  var coil_was_warmer = Set<Bool>(), outcomes = Set<Text>(), steps = Set<Text>()
+  for turn in 0..4_000 {
     now = Moment.from_seconds(turn)
     action = random_action(edit rng)
     refusal = supply.act(action, now)
@@ -218,6 +299,8 @@ test "a supply agrees with the model" {
 
     if refusal is some(reason) { refusals.add(reason.name) }
     if supply.last_quench is some(record) { causes.add(record.cause.name) }
+    if supply.job is some(job) { outcomes.add(job.outcome.name) }
+    if supply.job?.step is some(step) { steps.add(step.word) }
     if model.record is some(record) {
       helium_ran_out.add(record.boiled < record.joules / 8)
       coil_was_warmer.add(record.peak > 4_200 + record.joules / 100)
@@ -226,5 +309,6 @@ test "a supply agrees with the model" {
 
   expect refusals == Set.of(Refusal.all.map(reason => Text(reason.name)))
   expect causes.size == Cause.all.size
+  expect outcomes.size == Outcome.all.size and steps.size == Step.all.size
   expect helium_ran_out.size == 2 and coil_was_warmer.size == 2
 }
