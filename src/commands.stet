@@ -3,7 +3,7 @@ import ./protocol { Command, Query }
 import ./refusal { Refusal }
 import ./replies
 import ./safety
-import ./supply { has_dumped, has_run_its_course, helium_for, Supply }
+import ./supply { has_dumped, has_run_its_course, has_started_job, helium_for, Supply }
 
 pub fn answer(supply: Supply, query: Query) -> Text {
   claim if query is :status { result == replies.status(supply) }
@@ -21,7 +21,7 @@ pub fn answer(supply: Supply, query: Query) -> Text {
 pub fn run(edit supply: Supply, command: Command, now: Moment) -> Text fails Refusal {
   spec elapsed = if command is :skip(seconds) { seconds } else { 0 }
 
-  claim safety.is_safe(old supply, supply)
+  claim safety.is_safe(old supply, supply, now)
   claim safety.has_kept_to_limits(old supply, supply, elapsed)
 
   // Only HOLD and QUENCH stop a ramp, and only RESET acknowledges a quench.
@@ -45,6 +45,11 @@ pub fn run(edit supply: Supply, command: Command, now: Moment) -> Text fails Ref
       supply.start_ramp(course)
       return replies.ramp_started(supply, course)
     }
+    :field(course) => {
+      quote = supply.quote(course)
+      supply.start_job(course)
+      return replies.job_started(quote)
+    }
     :hold => supply.hold()
     :heater_on => supply.heater_on()
     :heater_off => supply.heater_off()
@@ -62,8 +67,8 @@ spec fn has_no_side_effect(before: Supply, after: Supply, command: Command) -> B
   if command is :quench | :skip(_) { return true }  // `is_done` gives their whole effect.
   (after.output, after.magnet, after.coil) == (before.output, before.magnet, before.coil)
     and after.last_quench == before.last_quench
-    and (after.ramp == before.ramp or command is :ramp(_) | :hold)
-    and (after.switch == before.switch or command is :heater_on | :heater_off)
+    and (after.ramp == before.ramp or command is :ramp(_) | :field(_) | :hold)
+    and (after.switch == before.switch or command is :heater_on | :heater_off | :field(_))
     and (after.helium == before.helium or command is :fill)
     and (after.is_tripped == before.is_tripped or command is :reset)
 }
@@ -71,14 +76,15 @@ spec fn has_no_side_effect(before: Supply, after: Supply, command: Command) -> B
 // README.md's table of refusals.
 spec fn is_allowed(supply: Supply, command: Command) -> Bool {
   is_heated = supply.switch is :warming(_) | :open
-  is_idle = supply.ramp is none and not supply.is_tripped
+  is_still = supply.ramp is none and supply.job?.outcome != :running
+  is_idle = is_still and not supply.is_tripped
+  is_ready = is_idle and supply.switch is :closed | :open and supply.coil <= 5
   match command {
-    :ramp(course) => is_idle
-      and supply.switch is :closed | :open
-      and supply.helium - helium_for(course, supply.output, supply.switch) >= 500
-      and supply.coil <= 5
+    :ramp(course) =>
+      is_ready and supply.helium - helium_for(course, supply.output, supply.switch) >= 500
+    :field(course) => is_ready and supply.helium - supply.quote(course).helium() >= 500
     :heater_on => is_heated or (is_idle and supply.output == supply.magnet)
-    :heater_off => not is_heated or supply.ramp is none
+    :heater_off => not is_heated or is_still
     :quench => supply.magnet > 0
     :hold | :fill | :reset | :skip(_) => true
   }
@@ -89,6 +95,7 @@ pub spec fn is_done(before: Supply, after: Supply, command: Command, now: Moment
   was_heated = before.switch is :warming(_) | :open
   has_no_side_effect(before, after, command) and match command {
     :ramp(course) => after.ramp?.course == if after.output == course.target { none } else { course }
+    :field(course) => has_started_job(before, after, course)
     :hold => after.ramp is none
     :heater_on => after.switch == if was_heated { before.switch } else { :warming(30) }
     :heater_off => after.switch == if was_heated { :cooling(60) } else { before.switch }

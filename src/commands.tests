@@ -266,6 +266,55 @@ test "a job is costed as if any ramp had stopped and the switch had settled" {
   expect shows(supply.send(["PLAN FIELD 0.6"]), "steps=park:200 refusal=settling")
 }
 
+test "a job is refused as a ramp is, in the same order" {
+  (setup, reason) = each(
+    ("FIELD 1", "busy"),
+    ("RAMP 500,SKIP 3000,FIELD 1", "busy"),
+    ("QUENCH", "quenched"),
+    ("RAMP 500", "ramping"),
+    ("RAMP 500,SKIP 3000,HEATER ON", "settling"),
+    ("QUENCH,RESET", "low_helium"),
+    ("QUENCH,RESET,FILL", "coil_warm"),
+  )
+  var supply = persistent_at("500")
+  _ = supply.send(setup.split(',').list())
+  for line in ["PLAN 0", "PLAN FIELD 0"] { expect shows(supply.send([line]), "refusal={reason}") }
+
+  before = copy supply
+  reply = supply.send([each("RAMP 0", "FIELD 0")]) catch Refusal(given) { Text(given.name) }
+  expect reply == reason and supply == before
+}
+
+test "a job may end on the reserve exactly, but not below it" {
+  var supply = Supply()
+  expect shows(supply.send(["HEATER ON", "SKIP 49270"]), "helium=507.300")
+  expect supply.send(["FIELD 0.600003"]) fails Refusal.low_helium
+  expect shows(supply.send(["FIELD 0.6", "SKIP 86400"]), "magnet=100.000 helium=500.000")
+}
+
+test "in each step of a job, only a change to the heater is refused" {
+  (seconds, same, other) = each(
+    (1, "OFF", "ON"),
+    (200, "ON", "OFF"),
+    (230, "ON", "OFF"),
+    (330, "OFF", "ON"),
+    (390, "OFF", "ON"),
+  )
+  var supply = persistent_at("100")
+  status = supply.send(["FIELD 0.3", "SKIP {seconds}"])
+  expect supply.send(["HEATER {other}"]) fails Refusal.busy
+  expect supply.send(["HEATER {same}", "RESET"]) == status
+  expect shows(supply.send(["FILL", "SKIP {490 - seconds}"]), "state=holding magnet=50.000")
+}
+
+test "after HOLD, a job's switch goes on settling, and its next step never begins" {
+  var supply = Supply()
+  expect shows(supply.send(["FIELD 0.6", "SKIP 10", "HOLD"]), "switch=warming remaining=20")
+  expect shows(supply.send(["SKIP 500"]), "state=holding magnet=0.000 heater=on switch=open")
+  expect shows(supply.send(["FIELD 0.6", "SKIP 210", "HOLD"]), "switch=cooling remaining=50")
+  expect shows(supply.send(["SKIP 500"]), "state=holding output=100.000 switch=closed")
+}
+
 // ## Advice
 
 // Sends a line, and does what each refusal says to. Returns whether it was accepted in the end.
@@ -300,4 +349,11 @@ test "an engineer who follows each refusal's advice gets through" (to: Current, 
   setup = each("STATUS", "RAMP 100", "QUENCH", "RAMP 1,SKIP 80000", "RAMP 500,SKIP 3000,HEATER ON")
   _ = supply.send(setup.split(',').list())
   expect supply.insist(each("HEATER ON", "HEATER OFF", "RAMP {to} {Amps.units(rate)}"))
+}
+
+test "that advice also gets a job through, and gets past one" (to: Current, rate: Milliamps) {
+  var supply = persistent_at("500")
+  setup = each("STATUS", "RAMP 100", "QUENCH", "FIELD 1", "FIELD 1,SKIP 3010")
+  _ = supply.send(setup.split(',').list())
+  expect supply.insist(each("HEATER ON", "FIELD {units.field(to)} {Amps.units(rate)}"))
 }

@@ -17,6 +17,7 @@ pub const forms: [Str] = [
   "RESET",
   "SKIP seconds",
   "PLAN FIELD tesla [rate]",
+  "FIELD tesla [rate]",
   "HELP",
 ]
 
@@ -27,6 +28,7 @@ pub type Query = status | plan(Course) | plan_field(Course) | record | help
 
 pub type Command =
   | ramp(Course)
+  | field(Course)
   | hold
   | heater_on
   | heater_off
@@ -57,6 +59,8 @@ pub fn parse(line: [u8]) -> Request fails BadLine {
     ["HELP"] => :query(:help)
     ["RAMP", target] => :command(:ramp(parse_course(target, none)))
     ["RAMP", target, rate] => :command(:ramp(parse_course(target, rate)))
+    ["FIELD", goal] => :command(:field(parse_field_course(goal, none)))
+    ["FIELD", goal, rate] => :command(:field(parse_field_course(goal, rate)))
     ["HOLD"] => :command(:hold)
     ["HEATER", "ON"] => :command(:heater_on)
     ["HEATER", "OFF"] => :command(:heater_off)

@@ -12,12 +12,13 @@ test "a field becomes the nearest milliamp, and may have a rate" {
   expect parse("PLAN FIELD 3") == :query(:plan_field(Course { target: 500 }))
   expect parse("plan field 1 .25")
     == :query(:plan_field(Course { target: 166.667, max_rate: 0.25 }))
-  expect parse("PLAN FIELD 1 0") fails :bad_rate
+  expect parse("FIELD 1.5 7") == :command(:field(Course { target: 250, max_rate: 7 }))
+  expect parse("{each("FIELD", "PLAN FIELD")} 1 0") fails :bad_rate
 }
 
 test "a field is never rounded or brought into range" {
   word = each("3.000001", "-1", "-0.000001", "1.0000001", "1e30", "99999999999999999999", "x")
-  expect parse("PLAN FIELD {word}{each("", " 0")}") fails :bad_field
+  expect parse("{each("FIELD", "PLAN FIELD")} {word}{each("", " 0")}") fails :bad_field
 }
 
 test "a rate has to be more than zero" {
@@ -33,7 +34,7 @@ test "a known command with the wrong arguments isn't an unknown one" {
   expect parse(
     each("STATUS 1", "PLAN", "PLAN 1 2 3", "RAMP", "HOLD 1", "HEATER", "HEATER 1", "SKIP")
   ) fails :usage
-  expect parse(each("PLAN FIELD", "PLAN FIELD 1 2 3")) fails :usage
+  expect parse(each("FIELD", "FIELD 1 2 3", "PLAN FIELD", "PLAN FIELD 1 2 3")) fails :usage
 }
 
 test "every command that HELP lists is known, even with too many arguments" {

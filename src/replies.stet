@@ -71,6 +71,8 @@ pub fn plan_field(supply: Supply, course: Course) -> Text {
   "OK {describe_quote(supply.quote(course))} refusal={supply.job_refusal(course)?.name else "none"}"
 }
 
+pub fn job_started(quote: Plan) -> Text { "OK {describe_quote(quote)}" }
+
 fn describe_quote(quote: Plan) -> Text {
   steps = quote.steps().map(step => "{step.word}:{quote.seconds_in(step)}")
   route: Text = if steps.is_empty() { "none" } else { steps.join(",") }

@@ -1,5 +1,5 @@
 // NOTES.md's rules, as tests of a change from one supply to another. They judge any change,
-// whatever made it, so they call none of Supply's methods.
+// whatever made it, so they call none of Supply's methods, except to replay a job for judging.
 import ./cryostat
 import ./ramps
 import ./supply { helium_for, Supply }
@@ -15,7 +15,12 @@ pub fn has_recorded(supply: Supply, lost: Current) -> Bool {
 
 // All that state.stet asks of a saved change. A function that claims this spares the proof there
 // from following its code.
-pub spec fn is_safe(before: Supply, after: Supply) -> Bool {
+pub spec fn is_safe(before: Supply, after: Supply, now: Moment) -> Bool {
+  replay_job(before, after, now) is some(reached) and keeps_the_rules(reached, after)
+}
+
+// Rules 1 to 6 together.
+pub fn keeps_the_rules(before: Supply, after: Supply) -> Bool {
   heats_only_on_a_match(before, after)
     and moves_only_at_a_safe_rate(before, after)
     and lets_ramps_finish(before, after)
@@ -94,4 +99,37 @@ pub fn acknowledges_only_on_purpose(before: Supply, after: Supply) -> Bool {
   if after.is_tripped or not before.is_tripped { return true }
   (after.output, after.switch, after.ramp, after.helium, after.coil)
     == (before.output, before.switch, before.ramp, before.helium, before.coil)
+}
+
+// **Rule 8.** One change can take a job through several steps, and its two ends don't show whether
+// the heater came on at a match, or how fast the currents moved. So this replays the job's seconds,
+// and holds each of them, and each command that the job gives, to all of the rules above.
+//
+// Returns the supply after those seconds, from which the rest of the change has to keep the rules
+// too. That's `before` if there weren't any, and none if they broke a rule or led somewhere else.
+pub fn replay_job(before: Supply, after: Supply, now: Moment) -> Supply? {
+  seconds = job_seconds_between(before, after)
+  if seconds <= 0 { return before }
+
+  var reached = before
+  for _ in 0..seconds {
+    midway = reached.mid_tick(now)
+    next = reached.after_tick(now)
+    if not (keeps_the_rules(reached, midway) and keeps_the_rules(midway, next)) { return none }
+    reached = next
+  }
+
+  if is_same_but_for_the_coil(reached, after) { reached } else { none }
+}
+
+// A change that holds, quenches or restarts a job takes none of its time.
+fn job_seconds_between(before: Supply, after: Supply) -> Int {
+  is_left_alone = before.is_busy() and after.job?.outcome is some(:running | :done)
+  if is_left_alone { before.job_seconds_left() - after.job_seconds_left() } else { 0 }
+}
+
+// Once a job is done, the coil goes on cooling, and nothing else changes.
+fn is_same_but_for_the_coil(one: Supply, other: Supply) -> Bool {
+  (one.output, one.magnet, one.switch, one.ramp, one.helium, one.job)
+    == (other.output, other.magnet, other.switch, other.ramp, other.helium, other.job)
 }

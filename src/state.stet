@@ -11,8 +11,9 @@ pub State is store.Tables
 pub State is saved_state.Stored {
   // Each rule is proved of every change, and is checked again before the change is saved.
   fn rules(before: State, after: State, edit tx: saved_state.Tx) {
-    was = before.supply
     now = after.supply
+    reached = safety.replay_job(before.supply, now, tx.now)
+    was = reached else before.supply
 
     kept_match = tx.keeps_rule("the heater needs a match", safety.heats_only_on_a_match(was, now))
     proved require kept_match
@@ -39,6 +40,9 @@ pub State is saved_state.Stored {
       safety.acknowledges_only_on_purpose(was, now),
     )
     proved require kept_trip
+
+    kept_job = tx.keeps_rule("each second of a job keeps the rules", reached is not none)
+    proved require kept_job
   }
 }
 

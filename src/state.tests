@@ -74,3 +74,40 @@ test "a quench can't be acknowledged by a change that does something else" {
   expect broken_rule(quenched, "{quenched}, RESET, {each("FILL", "SKIP 1")}")
     .contains("a quench is acknowledged on purpose")
 }
+
+// ## Jobs
+
+// A job from 100 A to 50 A, whose steps take 200, 30, 100, 60 and 100 s.
+fn job() -> Text { "{charged("100")}, {disconnect}, FILL, FIELD 0.3" }
+
+test "one change can take a job through any number of its steps" {
+  before = "{job()}{each("", ", SKIP 199", ", SKIP 229", ", SKIP 329", ", SKIP 389", ", SKIP 489")}"
+  expect broken_rule(before, "{before}, SKIP {each(1, 2, 31, 131, 191, 490, 86_400)}") == "none"
+}
+
+test "a job's seconds can't pass without their helium" {
+  after = "{job()}, SKIP 1, FILL, SKIP {each(198, 199, 250, 489, 86_400)}"
+  expect broken_rule(job(), after) != "none"
+  expect broken_rule("{job()}, SKIP 200", "{job()}, SKIP 201, FILL")
+    .contains("each second of a job")
+}
+
+test "a job is no cover for a change that its seconds don't make" {
+  after = each(
+    "{charged("100")}, {disconnect}, FILL, FIELD 0.300006, SKIP 490",
+    "{job()}, SKIP 490, RAMP 50, SKIP 100",
+    "{job()}, SKIP 490, QUENCH",
+  )
+  expect broken_rule("{job()}, SKIP 200", after) != "none"
+}
+
+test "a change that ends a job early can't hide its steps" {
+  expect broken_rule(job(), "{job()}, HOLD") == "none"
+  expect broken_rule(job(), "{job()}, SKIP 250, HOLD").contains("the heater needs a match")
+}
+
+test "a job that wasn't running can't excuse a change" {
+  trapped = "{charged("100")}, {disconnect}, FILL"
+  expect broken_rule(trapped, "{job()}, SKIP 200").contains("the heater needs a match")
+  expect broken_rule("{job()}, HOLD", "{job()}, SKIP 490").contains("no ramp is too fast")
+}

@@ -155,6 +155,11 @@ pub fn Supply.plan(self, course: Course) -> Plan {
   Plan { course, output: @output, magnet: @magnet, switch: @switch }
 }
 
+pub fn Supply.job_seconds_left(self) -> Size {
+  job = @running_job() else return 0
+  @plan(job.course).seconds()
+}
+
 // Costs a new job, as if any ramp had stopped and the switch had settled.
 pub fn Supply.quote(self, course: Course) -> Plan {
   Plan { ..@plan(course), switch: @switch.settled() }
@@ -162,6 +167,18 @@ pub fn Supply.quote(self, course: Course) -> Plan {
 
 pub fn Supply.job_refusal(self, course: Course) -> Refusal? {
   @refusal_to_start(@quote(course).helium())
+}
+
+// The job is on record, and all that was quoted for it is still to come.
+pub spec fn has_started_job(before: Supply, after: Supply, course: Course) -> Bool {
+  job = after.job else return false
+  quote = before.quote(course)
+  job.start == before.magnet
+    and job.course == course
+    and job.step == quote.first_step()
+    and job.outcome == (if quote.seconds() == 0 { :done } else { :running })
+    and after.plan(course).seconds() == quote.seconds()
+    and after.plan(course).helium() == quote.helium()
 }
 
 pub fn Supply.start_job(edit self, course: Course) fails Refusal {
@@ -296,7 +313,7 @@ pub spec fn has_run_its_course(before: Supply, after: Supply, seconds: Int) -> B
 // Lets simulated time pass. `now` is the real time, for the record of any quench.
 pub fn Supply.advance(edit self, seconds: Size, now: Moment) {
   claim never panics
-  claim safety.is_safe(old self, self)
+  claim safety.is_safe(old self, self, now)
 
   // **Speed.** The currents keep to the band limits, and only move while a ramp runs.
   spec ramp_left = if old @ramp is some(running) { running.course.seconds(old @output) } else { 0 }
@@ -352,9 +369,16 @@ pub spec fn Supply.after_ticks(self, seconds: Int, now: Moment) -> Supply {
 }
 
 // Claims can't call `tick`, since it edits.
-fn Supply.after_tick(self, now: Moment) -> Supply {
+pub fn Supply.after_tick(self, now: Moment) -> Supply {
   var next = self
   next.tick(now)
+  next
+}
+
+// The supply partway through a tick, when the second has passed but a job hasn't yet acted on it.
+pub fn Supply.mid_tick(self, now: Moment) -> Supply {
+  var next = Supply { ..self, job: none }
+  next.simulate_second(now)
   next
 }
 
