@@ -13,6 +13,7 @@ pub fn answer(supply: Supply, query: Query) -> Text {
     :plan(course) => replies.plan(supply, course)
     :plan_field(course) => replies.plan_field(supply, course)
     :record => replies.record(supply)
+    :job => replies.job(supply)
     :help => "OK {protocol.forms.join(", ")}"
   }
 }

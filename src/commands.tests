@@ -51,6 +51,7 @@ test "a ramp to the present current is over at once" {
 test "HELP shows how each command is written" {
   var supply = Supply()
   expect supply.send(["HELP"]).starts_with("OK STATUS, PLAN amps [rate], RAMP amps [rate], HOLD, ")
+  expect supply.send(["HELP"]).ends_with(", PLAN FIELD tesla [rate], FIELD tesla [rate], JOB, HELP")
 }
 
 test "a plan starts nothing" {
@@ -313,6 +314,41 @@ test "after HOLD, a job's switch goes on settling, and its next step never begin
   expect shows(supply.send(["SKIP 500"]), "state=holding magnet=0.000 heater=on switch=open")
   expect shows(supply.send(["FIELD 0.6", "SKIP 210", "HOLD"]), "switch=cooling remaining=50")
   expect shows(supply.send(["SKIP 500"]), "state=holding output=100.000 switch=closed")
+}
+
+test "polls and JOB name each step, from its first second to its last" {
+  (step, first, last) = each(
+    ("match", 0, 199),
+    ("warm", 200, 229),
+    ("ramp", 230, 329),
+    ("cool", 330, 389),
+    ("park", 390, 489),
+  )
+  elapsed = each(first, last)
+  var supply = persistent_at("100")
+  _ = supply.send(["FIELD 0.3"])
+  if elapsed > 0 { _ = supply.send(["SKIP {elapsed}"]) }
+
+  ending = " step={step} goal=0.300000 job_remaining={490 - elapsed}"
+  expect supply.send([each("STATUS", "FILL", "RESET")]).ends_with(ending)
+  expect supply.send(["JOB"]) == "OK job=running from=0.600000 goal=0.300000 step={step}"
+
+  (command, outcome) = each(("HOLD", "held"), ("QUENCH", "quenched"))
+  expect not supply.send([command]).contains("step=")
+  expect supply.send(["SKIP 86400", "RESET", "FILL", "HOLD", "JOB"])
+    == "OK job={outcome} from=0.600000 goal=0.300000 step={step}"
+}
+
+test "a job's goal is the field of its current, and not the one that was typed" {
+  var supply = Supply()
+  expect shows(supply.send(["FIELD 1", "STATUS"]), "goal=1.000002")
+  expect supply.send(["SKIP 758", "JOB"]) == "OK job=done from=0.000000 goal=1.000002"
+}
+
+test "a button that has nothing to dump doesn't end a job" {
+  var supply = Supply()
+  expect supply.send(["FIELD 1", "QUENCH"]) fails Refusal.no_current
+  expect shows(supply.send(["JOB"]), "job=running")
 }
 
 // ## Advice

@@ -471,3 +471,116 @@ test "a shutdown in the middle of a running ramp is clean" {
     expect since.exit_codes() == [0]
   })
 }
+
+// ## Jobs
+
+fn expect_reply(request: Str, reply: Str) { expect send("ann", request) == reply }
+
+fn expect_refusal(requests: [Str], name: Str) {
+  for request in requests { expect send("ann", request).starts_with("ERR {name} ") }
+}
+
+// The next request on each of these connections opens it again.
+fn crash_and_hang_up() {
+  restart_after(:crash)
+  for connection in ["ann", "setup"] { close(connection) }
+}
+
+test "an engineer changes the field, and comes back to see how each job went" {
+  with_server(() => {
+    expect_reply("JOB", "OK job=none")
+    expect_refusal(["FIELD 3.000001", "FIELD -1", "FIELD 1.0000001", "PLAN FIELD x"], "bad_field")
+    expect_refusal(["FIELD 1 0"], "bad_rate")
+    expect_refusal(["FIELD", "PLAN FIELD"], "usage")
+
+    // One SKIP spans a whole job.
+    expect_reply(
+      "FIELD 3",
+      "OK current=500.000 seconds=6090 helium_needed=105.600 steps=warm:30,ramp:3000,cool:60,park:3000",
+    )
+    expect_reply(
+      "SKIP 6090",
+      "OK state=holding output=0.000 magnet=500.000 field=3.000000 heater=off switch=closed helium=894.400 coil=4.200",
+    )
+    expect_reply("JOB", "OK job=done from=0.000000 goal=3.000000")
+
+    // A job with every step keeps the controls to itself.
+    expect_reply(
+      "FIELD 1.5",
+      "OK current=250.000 seconds=6090 helium_needed=90.750 steps=match:3000,warm:30,ramp:2400,cool:60,park:600",
+    )
+    warming = "OK state=settling output=500.000 magnet=500.000 field=3.000000 heater=on switch=warming helium=879.400 coil=4.200 remaining=30 step=warm goal=1.500000 job_remaining=3090"
+    expect_reply("SKIP 3000", warming)
+    expect_refusal(["HEATER OFF", "RAMP 0", "FIELD 1"], "busy")
+    expect send("ann", "PLAN 0").ends_with(" refusal=busy")
+    expect_reply("HEATER ON", warming)
+    expect_reply(
+      "SKIP 3089",
+      "OK state=ramping output=0.500 magnet=250.000 field=1.500000 heater=off switch=closed helium=803.655 coil=4.200 target=0.000 remaining=1 progress=99% step=park goal=1.500000 job_remaining=1",
+    )
+    expect_reply(
+      "SKIP 1",
+      "OK state=holding output=0.000 magnet=250.000 field=1.500000 heater=off switch=closed helium=803.650 coil=4.200",
+    )
+
+    // A job with no steps is done at once.
+    expect_reply("FIELD 1.5", "OK current=250.000 seconds=0 helium_needed=0.000 steps=none")
+    expect_reply("JOB", "OK job=done from=1.500000 goal=1.500000")
+
+    // There's helium for this one's first four steps, but not for the last.
+    rehearse(["FILL"])
+    expect_reply(
+      "PLAN FIELD 1.995 0.005",
+      "OK current=332.500 seconds=18120 helium_needed=503.400 steps=match:600,warm:30,ramp:16500,cool:60,park:930 refusal=low_helium",
+    )
+    expect_refusal(["FIELD 1.995 0.005"], "low_helium")
+    expect_reply("JOB", "OK job=done from=1.500000 goal=1.500000")
+
+    // HOLD ends a job, and the next one starts from the open switch.
+    expect_reply(
+      "FIELD 0.6",
+      "OK current=100.000 seconds=1290 helium_needed=16.750 steps=match:600,warm:30,ramp:400,cool:60,park:200",
+    )
+    rehearse(["SKIP 730"])
+    expect_reply(
+      "HOLD",
+      "OK state=holding output=225.000 magnet=225.000 field=1.350000 heater=on switch=open helium=993.550 coil=4.556",
+    )
+    expect_reply("JOB", "OK job=held from=1.500000 goal=0.600000 step=ramp")
+    expect_reply(
+      "FIELD 1.35",
+      "OK current=225.000 seconds=560 helium_needed=2.800 steps=cool:60,park:500",
+    )
+    rehearse(["SKIP 560"])
+
+    // A restart ends one.
+    expect_reply(
+      "FIELD 3",
+      "OK current=500.000 seconds=6090 helium_needed=93.250 steps=match:500,warm:30,ramp:2500,cool:60,park:3000",
+    )
+    rehearse(["SKIP 630"])
+    crash_and_hang_up()
+    expect_reply("JOB", "OK job=restarted from=1.350000 goal=3.000000 step=ramp")
+    expect_reply(
+      "SKIP 6000",
+      "OK state=holding output=0.000 magnet=250.000 field=1.500000 heater=off switch=closed helium=984.800 coil=4.200",
+    )
+
+    // So does a quench.
+    expect_reply(
+      "FIELD 0",
+      "OK current=0.000 seconds=1290 helium_needed=21.450 steps=match:600,warm:30,ramp:600,cool:60",
+    )
+    rehearse(["SKIP 10"])
+    quenched = send("ann", "QUENCH")
+    expect quenched.starts_with("OK state=quenched ") and quenched.ends_with(" peak=16.700")
+    expect reading(quenched, "dumped") == "250.000" and reading(quenched, "step") is none
+    expect_refusal(["FIELD 1"], "quenched")
+    record = "OK job=quenched from=1.500000 goal=0.000000 step=match"
+    expect_reply("JOB", record)
+    rehearse(["RESET", "HOLD"])
+    expect_reply("JOB", record)
+    crash_and_hang_up()
+    expect_reply("JOB", record)
+  })
+}

@@ -18,13 +18,14 @@ pub const forms: [Str] = [
   "SKIP seconds",
   "PLAN FIELD tesla [rate]",
   "FIELD tesla [rate]",
+  "JOB",
   "HELP",
 ]
 
 type SkipSeconds = Int where 1 <= it <= max_skip
 
 pub type Request = query(Query) | command(Command)
-pub type Query = status | plan(Course) | plan_field(Course) | record | help
+pub type Query = status | plan(Course) | plan_field(Course) | record | job | help
 
 pub type Command =
   | ramp(Course)
@@ -56,6 +57,7 @@ pub fn parse(line: [u8]) -> Request fails BadLine {
     ["PLAN", target] => :query(:plan(parse_course(target, none)))
     ["PLAN", target, rate] => :query(:plan(parse_course(target, rate)))
     ["RECORD"] => :query(:record)
+    ["JOB"] => :query(:job)
     ["HELP"] => :query(:help)
     ["RAMP", target] => :command(:ramp(parse_course(target, none)))
     ["RAMP", target, rate] => :command(:ramp(parse_course(target, rate)))

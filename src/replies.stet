@@ -1,5 +1,5 @@
 // Words the replies, each of which is one line.
-import ./jobs { Plan }
+import ./jobs { Job, Plan }
 import ./quenches { Quench }
 import ./ramps { Course }
 import ./supply { helium_for, Ramp, Supply }
@@ -23,9 +23,9 @@ pub fn status(supply: Supply) -> Text {
   if supply.is_tripped and supply.last_quench is some(quench) {
     "OK state=quenched {readings(supply)} {describe_quench(quench)}"
   } else if supply.ramp is some(ramp) {
-    "OK state=ramping {readings(supply)} {progress(supply, ramp)}"
+    "OK state=ramping {readings(supply)} {progress(supply, ramp)}{job_progress(supply)}"
   } else if supply.switch.seconds_to_settle() is some(seconds) {
-    "OK state=settling {readings(supply)} remaining={seconds}"
+    "OK state=settling {readings(supply)} remaining={seconds}{job_progress(supply)}"
   } else {
     "OK state=holding {readings(supply)}"
   }
@@ -50,6 +50,13 @@ fn progress(supply: Supply, ramp: Ramp) -> Text {
   total = ramp.course.seconds(ramp.start)
   remaining = ramp.course.seconds(supply.output)
   "target={ramp.course.target} remaining={remaining} progress={100 * (total - remaining) / total}%"
+}
+
+// What a running job adds to the end of a poll. It's always in a ramp or a wait.
+fn job_progress(supply: Supply) -> Text {
+  running = supply.running_job() else return ""
+  goal = units.field(running.course.target)
+  "{describe_step(running)} goal={goal} job_remaining={supply.job_seconds_left()}"
 }
 
 // Describes a ramp from where the supply is now, and says why it would be refused.
@@ -78,6 +85,18 @@ fn describe_quote(quote: Plan) -> Text {
   route: Text = if steps.is_empty() { "none" } else { steps.join(",") }
   cost = "seconds={quote.seconds()} helium_needed={quote.helium()}"
   "current={quote.course.target} {cost} steps={route}"
+}
+
+pub fn job(supply: Supply) -> Text {
+  latest = supply.job else return "OK job=none"
+  fields = "from={units.field(latest.start)} goal={units.field(latest.course.target)}"
+  "OK job={latest.outcome.name} {fields}{describe_step(latest)}"
+}
+
+// This begins with a space, since a job that's done has no step to show.
+fn describe_step(latest: Job) -> Text {
+  step = latest.step else return ""
+  " step={step.word}"
 }
 
 pub fn record(supply: Supply) -> Text {
