@@ -351,6 +351,44 @@ test "a button that has nothing to dump doesn't end a job" {
   expect shows(supply.send(["JOB"]), "job=running")
 }
 
+// A job by hand, for this many seconds. Each command is sent as soon as the one before has
+// finished.
+fn Supply.by_hand(edit self, target: Current, rate: Amps, seconds: Int) {
+  lines = ["RAMP {@magnet}", "HEATER ON", "RAMP {target} {rate}", "HEATER OFF", "RAMP 0"]
+  first = if @magnet == target { 4 } else { 0 }
+  var seconds_left = seconds
+  for line in lines[first..] {
+    _ = @send([line])
+    remaining = @ramp?.course.seconds(@output) else @switch.seconds_to_settle() else 0
+    if remaining > seconds_left { break }
+    @advance(remaining, Moment.epoch())
+    seconds_left -= remaining
+  }
+
+  @advance(seconds_left, Moment.epoch())
+}
+
+type Skip = Int where 1 <= it <= 2_500
+type Brisk = Int where 50 <= it <= 600  // in milliamps a second, for which there's always helium
+
+test "however it's skipped, a job reads as if it were done by hand" (
+  from: Current,
+  to: Current,
+  rate: Brisk,
+  skips: [Skip; 6],
+) {
+  start = persistent_at("{from}")
+  var supply = copy start, elapsed = 0
+  _ = supply.send(["FIELD {units.field(to)} {Amps.units(rate)}"])
+  for seconds in skips {
+    elapsed += seconds
+    var manual = copy start
+    manual.by_hand(to, Amps.units(rate), elapsed)
+    status = supply.send(["SKIP {seconds}"])
+    expect status.cut_text(" step=").0 == manual.send(["STATUS"])
+  }
+}
+
 // ## Advice
 
 // Sends a line, and does what each refusal says to. Returns whether it was accepted in the end.

@@ -584,3 +584,75 @@ test "an engineer changes the field, and comes back to see how each job went" {
     expect_reply("JOB", record)
   })
 }
+
+test "when two engineers start jobs at once, the other is told that the supply is busy" {
+  with_server(() => {
+    goals = ["0.300000", "0.600000"]
+    replies = simulate(only: [], () => tasks.map(goals, goal => send(goal, "FIELD {goal}")))
+    expect replies.count(reply => reply.starts_with("ERR busy ")) == 1
+
+    winner = if replies[0].starts_with("OK ") { goals[0] } else { goals[1] }
+    expect send("ann", "SKIP 86400").contains(" field={winner} heater=off switch=closed ")
+  })
+}
+
+test "when one engineer holds a job as another skips it, JOB says which came first" {
+  with_server(() => {
+    rehearse(["FIELD 0.6"])
+    _ = simulate(only: [], () => tasks.map(["HOLD", "SKIP 490"], line => send(line, line)))
+    outcome = reading(send("ann", "JOB"), "job")
+    magnet = poll_amps("magnet")
+    expect (outcome == "held" and magnet == 0) or (outcome == "done" and magnet == 100)
+  })
+}
+
+test "a restart ends a job in any step, and the next restart leaves its record alone" {
+  (seconds, step, magnet) = each(
+    (100, "match", "100.000"),
+    (210, "warm", "100.000"),
+    (280, "ramp", "75.000"),
+    (340, "cool", "50.000"),
+    (400, "park", "50.000"),
+  )
+  stop = each(Stop.all)
+  with_server(() => {
+    rehearse(["FIELD 0.6", "SKIP 490", "FIELD 0.3", "SKIP {seconds}"])
+    for name in ["ann", "bob"] {
+      restart_after(stop)
+      expect send(name, "SKIP 1000").starts_with("OK state=holding output=0.000 magnet={magnet} ")
+      expect send(name, "JOB") == "OK job=restarted from=0.600000 goal=0.300000 step={step}"
+    }
+  })
+}
+
+test "whatever fails, a skip across a whole job is saved with its outcome or not at all" {
+  with_server(() => {
+    rehearse(["FIELD 0.6"])
+    (skipped, polled) = simulate(() => {
+      tasks.all(() => send("ann", "SKIP 490"), () => send("bob", "JOB"))
+    })
+
+    restart_after(:power_failure)
+    record = send("cy", "JOB")
+    if poll_amps("magnet") == 100 {
+      expect record == "OK job=done from=0.000000 goal=0.600000"
+      expect not skipped.starts_with("ERR not_saved ")
+    } else {
+      expect record == "OK job=restarted from=0.000000 goal=0.600000 step=warm"
+      expect poll_amps("magnet") == 0
+      expect not skipped.starts_with("OK ") and reading(polled, "job") != "done"
+    }
+  })
+}
+
+test "a job ends the same at any speed, with nobody connected" {
+  speed = each(1, 7, 3_600)
+  with_server_at(speed, () => {
+    expect send("setup", "FIELD 0.06").starts_with("OK current=10.000 seconds=130 ")
+    close("setup")
+    wait(130.ceil_div(speed) * 1s)
+    expect send("ann", "STATUS").starts_with(
+      "OK state=holding output=0.000 magnet=10.000 field=0.060000 heater=off switch=closed helium=998.700 "
+    )
+  })
+}

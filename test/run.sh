@@ -84,6 +84,19 @@ for client in "${clients[@]}"; do wait "$client"; done
 kill "$pid"
 wait "$pid" || fail "the server didn't exit cleanly on SIGTERM"
 
+# A job that takes nearly all the helium there is, in one skip. Its record survives a crash.
+start_server --speed 0 --data jobs
+for request in 'FIELD 3' 'SKIP 86400' FILL; do expect_reply "$request" 'OK *'; done
+expect_reply 'PLAN FIELD 0 0.001' 'OK current=0.000 seconds=503090 *refusal=low_helium'
+expect_reply 'FIELD 2.9064 0.001' 'OK current=484.400 seconds=21378 helium_needed=497.190 *'
+expect_reply 'SKIP 86400' 'OK state=holding output=0.000 magnet=484.400 *helium=502.810 *'
+kill -9 "$pid"
+wait "$pid" 2> /dev/null || true
+start_server --speed 0 --data jobs
+expect_reply JOB 'OK job=done from=3.000000 goal=2.906400'
+kill "$pid"
+wait "$pid"
+
 # With few file descriptors, a newcomer is turned away, and those who are connected carry on.
 ulimit -n 128
 start_server --speed 0
