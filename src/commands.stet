@@ -3,7 +3,10 @@ import ./protocol { Command, Query }
 import ./refusal { Refusal }
 import ./replies
 import ./safety
-import ./supply { has_dumped, has_run_its_course, has_started_job, helium_for, Supply }
+import ./supply {
+  has_dumped, has_ended_job, has_kept_to_quote, has_run_its_course, has_started_job, helium_for,
+  Supply,
+}
 
 pub fn answer(supply: Supply, query: Query) -> Text {
   claim if query is :status { result == replies.status(supply) }
@@ -25,11 +28,16 @@ pub fn run(edit supply: Supply, command: Command, now: Moment) -> Text fails Ref
   claim safety.is_safe(old supply, supply, now)
   claim safety.has_kept_to_limits(old supply, supply, elapsed)
 
-  // Only HOLD and QUENCH stop a ramp, and only RESET acknowledges a quench.
+  // Only HOLD and QUENCH stop a ramp or a job, and only RESET acknowledges a quench.
   claim match command {
     :hold | :quench => true
-    :skip(seconds) => has_run_its_course(old supply, supply, seconds)
-    else => old supply.ramp is none or supply.ramp == old supply.ramp
+    :skip(seconds) => if (old supply).running_job() is some(job) {
+      has_kept_to_quote(old supply, supply, job, seconds)
+    } else {
+      has_run_its_course(old supply, supply, seconds) and supply.job == old supply.job
+    }
+    else => (old supply.ramp is none or supply.ramp == old supply.ramp)
+      and (not (old supply).is_busy() or supply.job == old supply.job)
   }
 
   claim if old supply.is_tripped and command is not :reset { supply.is_tripped }
@@ -38,8 +46,11 @@ pub fn run(edit supply: Supply, command: Command, now: Moment) -> Text fails Ref
   claim succeeds == is_allowed(old supply, command)
   claim if succeeds { is_done(old supply, supply, command, now) } else { supply == old supply }
 
-  // Every reply but a ramp's plan is a poll of the supply as the command left it.
-  claim if succeeds and command is not :ramp(_) { result == replies.status(supply) }
+  // Every reply but a ramp's plan or a job's quote is a poll of the supply as the command left it.
+  claim if succeeds and command is not :ramp(_) | :field(_) { result == replies.status(supply) }
+  claim if succeeds and command is :field(course) {
+    result == replies.job_started((old supply).quote(course))
+  }
 
   match command {
     :ramp(course) => {
@@ -70,6 +81,7 @@ spec fn has_no_side_effect(before: Supply, after: Supply, command: Command) -> B
     and after.last_quench == before.last_quench
     and (after.ramp == before.ramp or command is :ramp(_) | :field(_) | :hold)
     and (after.switch == before.switch or command is :heater_on | :heater_off | :field(_))
+    and (after.job == before.job or command is :field(_) | :hold)
     and (after.helium == before.helium or command is :fill)
     and (after.is_tripped == before.is_tripped or command is :reset)
 }
@@ -97,7 +109,7 @@ pub spec fn is_done(before: Supply, after: Supply, command: Command, now: Moment
   has_no_side_effect(before, after, command) and match command {
     :ramp(course) => after.ramp?.course == if after.output == course.target { none } else { course }
     :field(course) => has_started_job(before, after, course)
-    :hold => after.ramp is none
+    :hold => after.ramp is none and has_ended_job(before, after, :held)
     :heater_on => after.switch == if was_heated { before.switch } else { :warming(30) }
     :heater_off => after.switch == if was_heated { :cooling(60) } else { before.switch }
     :fill => after.helium == 1_000

@@ -42,7 +42,7 @@ pub fn Plan.seconds_in(self, step: Step) -> Size {
   }
 }
 
-fn Plan.load_in(self, step: Step) -> Load {
+pub fn Plan.load_in(self, step: Step) -> Load {
   match step {
     :matching | :parking => cryostat.load_of_ramp(false)
     :warming => cryostat.load_at_rest(@magnet, true)
@@ -51,12 +51,68 @@ fn Plan.load_in(self, step: Step) -> Load {
   }
 }
 
+fn Plan.helium_in(self, step: Step) -> Litres { @load_in(step).boil_off() * @seconds_in(step) }
+
 pub fn Plan.steps(self) -> List<Step> { Step.all.filter(step => @seconds_in(step) > 0) }
 
 pub fn Plan.first_step(self) -> Step? { Step.all.first_where(step => @seconds_in(step) > 0) }
 
-pub fn Plan.seconds(self) -> Size { Step.all.sum(step => @seconds_in(step)) }
+// Whether the supply is doing the first step, given the course of any ramp that it's running.
+pub fn Plan.is_under_way(self, ramp: Course?) -> Bool {
+  step = @first_step() else return false
+  match step {
+    :matching => @switch is :closed and ramp == Course { target: @magnet }
+    :warming => @switch is :warming(_) and ramp is none
+    :ramping => @switch is :open and ramp == @course
+    :cooling => @switch is :cooling(_) and ramp is none
+    :parking => @switch is :closed and ramp == Course { target: 0 }
+  }
+}
+
+pub fn Plan.seconds(self) -> Size {
+  claim never panics
+  claim result <= 1_500_090
+  claim (result == 0) == (@first_step() is none)
+
+  @seconds_in(:matching)
+    + @seconds_in(:warming)
+    + @seconds_in(:ramping)
+    + @seconds_in(:cooling)
+    + @seconds_in(:parking)
+}
 
 pub fn Plan.helium(self) -> Litres {
-  Litres.units(Step.all.sum(step => @load_in(step).boil_off().units * @seconds_in(step)))
+  claim never panics
+  claim 0 <= result <= 50_000
+  claim if @first_step() is none { result == 0 }
+
+  @helium_in(:matching)
+    + @helium_in(:warming)
+    + @helium_in(:ramping)
+    + @helium_in(:cooling)
+    + @helium_in(:parking)
+}
+
+// A plan is exact, so each second of its first step takes off one second, and the helium that
+// boiled.
+pub proof fn plan_counts_down(before: Plan, after: Plan, ramp: Course?, step: Step) {
+  require before.switch is :closed or before.output == before.magnet
+  require before.first_step() == step and before.is_under_way(ramp)
+  require after.course == before.course and after.switch == before.switch.after_a_second()
+  require after.magnet == if before.switch is :open { after.output } else { before.magnet }
+  require if ramp is some(course) {
+    course.seconds(after.output) == course.seconds(before.output) - 1
+  } else {
+    after.output == before.output
+  }
+
+  claim after.seconds() == before.seconds() - 1
+  claim after.helium() == before.helium() - before.load_in(step).boil_off()
+  claim if before.seconds_in(step) > 1 { after.is_under_way(ramp) }
+
+  prove every other: Step {
+    after.seconds_in(other) == before.seconds_in(other) - if other == step { 1 } else { 0 }
+  } by {
+    cases step
+  }
 }

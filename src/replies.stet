@@ -20,6 +20,8 @@ pub fn status(supply: Supply) -> Text {
     result.starts_with("OK state=holding ")
   }
 
+  claim if supply.is_busy() { result.ends_with(job_progress(supply)) }
+
   if supply.is_tripped and supply.last_quench is some(quench) {
     "OK state=quenched {readings(supply)} {describe_quench(quench)}"
   } else if supply.ramp is some(ramp) {

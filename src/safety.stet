@@ -2,7 +2,7 @@
 // whatever made it, so they call none of Supply's methods, except to replay a job for judging.
 import ./cryostat
 import ./ramps
-import ./supply { helium_for, Supply }
+import ./supply { has_kept_to_quote, helium_for, Supply }
 import ./units { Current }
 
 pub fn has_quenched(before: Supply, after: Supply) -> Bool {
@@ -108,11 +108,23 @@ pub fn acknowledges_only_on_purpose(before: Supply, after: Supply) -> Bool {
 // Returns the supply after those seconds, from which the rest of the change has to keep the rules
 // too. That's `before` if there weren't any, and none if they broke a rule or led somewhere else.
 pub fn replay_job(before: Supply, after: Supply, now: Moment) -> Supply? {
+  spec left = job_seconds_between(before, after)
+
+  claim never panics
+  claim if left <= 0 { result == before }
+  claim if 0 < left <= before.job_seconds_left() {
+    end = before.after_ticks(left, now)
+    result == if is_same_but_for_the_coil(end, after) { end } else { none }
+  }
+
   seconds = job_seconds_between(before, after)
   if seconds <= 0 { return before }
 
   var reached = before
-  for _ in 0..seconds {
+  for elapsed in 0..seconds {
+    invariant reached == before.after_ticks(elapsed, now)
+    invariant before.running_job() is some(job) and has_kept_to_quote(before, reached, job, elapsed)
+
     midway = reached.mid_tick(now)
     next = reached.after_tick(now)
     if not (keeps_the_rules(reached, midway) and keeps_the_rules(midway, next)) { return none }

@@ -49,6 +49,17 @@ pub type Supply {
       and not @switch.is_heated()
   }
 
+  // **Jobs.** A job that is running is in the step that it shows, and has enough helium for the
+  // rest.
+  claim if @job is some(job) and job.outcome is :running {
+    plan = Plan { course: job.course, output: @output, magnet: @magnet, switch: @switch }
+    job.step == plan.first_step()
+      and plan.is_under_way(@ramp?.course)
+      and @helium - plan.helium() >= cryostat.reserve
+      and @coil <= cryostat.max_ramp_temperature
+      and not @is_tripped
+  }
+
 pub Supply is store.Row
 
 pub fn Supply.new() -> Supply { Supply {} }
@@ -56,7 +67,8 @@ pub fn Supply.new() -> Supply { Supply {} }
 // Things are as a power cut leaves them. The switch has closed on whatever the magnet was carrying,
 // and the supply comes back with no output.
 pub spec fn has_restarted(before: Supply, after: Supply) -> Bool {
-  after == Supply { ..before, output: 0, switch: :closed, ramp: none }
+  after == Supply { ..before, output: 0, switch: :closed, ramp: none, job: after.job }
+    and has_ended_job(before, after, :restarted)
 }
 
 pub fn Supply.restart(edit self) {
@@ -73,8 +85,9 @@ pub fn Supply.restart(edit self) {
 pub fn Supply.heater_on(edit self) fails Refusal {
   // **The interlock.** The heater turns on exactly when the currents match and aren't moving.
   spec is_matched = old @output == old @magnet and old @ramp is none
+  spec is_free = not old @is_tripped and not (old self).is_busy()
 
-  claim succeeds == (old @switch.is_heated() or (is_matched and not old @is_tripped))
+  claim succeeds == (old @switch.is_heated() or (is_matched and is_free))
   claim if succeeds { @switch is :warming(_) | :open } else { @switch == old @switch }
 
   // It never brings the currents together by changing one of them.
@@ -89,7 +102,8 @@ pub fn Supply.heater_on(edit self) fails Refusal {
 }
 
 pub fn Supply.heater_off(edit self) fails Refusal {
-  claim succeeds == (not old @switch.is_heated() or old @ramp is none)
+  claim succeeds
+    == (not old @switch.is_heated() or (old @ramp is none and not (old self).is_busy()))
   claim if succeeds { @switch is :cooling(_) | :closed } else { @switch == old @switch }
   claim self == Supply { ..old self, switch: @switch }
 
@@ -116,7 +130,7 @@ fn Supply.refusal_to_start(self, helium_needed: Litres) -> Refusal? {
   if @is_tripped { return :quenched }
   if @ramp is not none { return :ramping }
   if @switch.seconds_to_settle() is not none { return :settling }
-  if @helium - helium_needed < cryostat.reserve { return :low_helium }
+  if helium_needed > @helium - cryostat.reserve { return :low_helium }
   if @coil > cryostat.max_ramp_temperature { return :coil_warm }
   none
 }
@@ -125,7 +139,7 @@ pub fn Supply.start_ramp(edit self, course: Course) fails Refusal {
   spec is_free = not old @is_tripped and old @ramp is none and old @switch is :closed | :open
   spec has_helium = old @helium - helium_for(course, old @output, old @switch) >= 500
 
-  claim succeeds == (is_free and has_helium and old @coil <= 5)
+  claim succeeds == (is_free and has_helium and old @coil <= 5 and not (old self).is_busy())
   claim if fails { self == old self }
   claim self == Supply { ..old self, ramp: @ramp }
   claim if succeeds and @output != course.target { @ramp?.course == course }
@@ -136,7 +150,8 @@ pub fn Supply.start_ramp(edit self, course: Course) fails Refusal {
 
 // Ends any job, and stops any ramp where it is.
 pub fn Supply.hold(edit self) {
-  claim self == Supply { ..old self, ramp: none }
+  claim self == Supply { ..old self, ramp: none, job: @job }
+  claim has_ended_job(old self, self, :held)
 
   @end_job(:held)
   @ramp = none
@@ -169,11 +184,20 @@ pub fn Supply.job_refusal(self, course: Course) -> Refusal? {
   @refusal_to_start(@quote(course).helium())
 }
 
+// The magnet is on its own, with this current.
+spec fn is_parked(supply: Supply, current: Current) -> Bool {
+  supply.magnet == current
+    and supply.switch is :closed
+    and supply.output == 0
+    and supply.ramp is none
+}
+
 // The job is on record, and all that was quoted for it is still to come.
 pub spec fn has_started_job(before: Supply, after: Supply, course: Course) -> Bool {
   job = after.job else return false
   quote = before.quote(course)
   job.start == before.magnet
+    and (quote.seconds() > 0 or is_parked(after, course.target))
     and job.course == course
     and job.step == quote.first_step()
     and job.outcome == (if quote.seconds() == 0 { :done } else { :running })
@@ -182,15 +206,69 @@ pub spec fn has_started_job(before: Supply, after: Supply, course: Course) -> Bo
 }
 
 pub fn Supply.start_job(edit self, course: Course) fails Refusal {
+  spec is_free = not (old self).is_busy()
+    and not old @is_tripped
+    and old @ramp is none
+    and old @switch is :closed | :open
+  spec has_helium = old @helium - (old self).quote(course).helium() >= 500
+
+  claim succeeds == (is_free and has_helium and old @coil <= 5)
+  claim if fails { self == old self }
+  claim if succeeds {
+    has_started_job(old self, self, course) and has_only_begun_a_step(old self, self)
+  }
+
+  claim safety.keeps_the_rules(old self, self)
+
   if @job_refusal(course) is some(reason) { fail reason }
+  prove @quote(course) == @plan(course)
   @carry_on(@magnet, course)
+}
+
+// A job never cuts a ramp or a wait short, and changes no reading by itself.
+spec fn has_only_begun_a_step(before: Supply, after: Supply) -> Bool {
+  is_idle = before.ramp is none and before.switch is :closed | :open
+  reversed: Switch = if before.switch is :open { :cooling(60) } else { :warming(30) }
+  (after.output, after.magnet, after.helium, after.coil, after.last_quench, after.is_tripped)
+      == (
+        before.output,
+        before.magnet,
+        before.helium,
+        before.coil,
+        before.last_quench,
+        before.is_tripped,
+      )
+    and (after.ramp == before.ramp or is_idle)
+    and (after.switch == before.switch or (is_idle and after.switch == reversed))
 }
 
 // Begins a job's next step if none is under way, and records where the job has got to.
 fn Supply.carry_on(edit self, start: Current, course: Course) {
+  proved require not @is_busy() and not @is_tripped and @coil <= 5
+  proved require @helium - @plan(course).helium() >= 500
+  proved require @plan(course).is_under_way(@ramp?.course)
+    or (@ramp is none and @switch is :closed | :open)
+
+  claim never panics
+  claim has_only_begun_a_step(old self, self)
+  claim safety.keeps_the_rules(old self, self)
+  claim @plan(course).seconds() == (old self).plan(course).seconds()
+  claim @plan(course).helium() == (old self).plan(course).helium()
+  claim @job is some(job)
+    and (job.start, job.course, job.step) == (start, course, (old self).plan(course).first_step())
+    and if @plan(course).seconds() > 0 {
+      job.outcome is :running
+    } else {
+      job.outcome is :done and is_parked(self, course.target)
+    }
+
   step = @plan(course).first_step()
   if step is some(next) and @ramp is none and @switch.seconds_to_settle() is none {
     @begin(next, course) catch _ { panic("an accepted job's steps are never refused") }
+  }
+
+  prove every each: Step {
+    @plan(course).seconds_in(each) == (old self).plan(course).seconds_in(each)
   }
 
   @job = Job { start, course, outcome: if step is none { :done } else { :running }, step }
@@ -207,7 +285,14 @@ fn Supply.begin(edit self, step: Step, course: Course) fails Refusal {
   }
 }
 
-// A job that has already ended keeps its record.
+// A running job gets this outcome, in the step that it was in. Any other keeps its record.
+pub spec fn has_ended_job(before: Supply, after: Supply, outcome: Outcome) -> Bool {
+  job = before.running_job() else return after.job == before.job
+  after.job is some(ended)
+    and ended.outcome == outcome
+    and (ended.start, ended.course, ended.step) == (job.start, job.course, job.step)
+}
+
 fn Supply.end_job(edit self, outcome: Outcome) {
   require outcome is :held | :quenched | :restarted
 
@@ -241,6 +326,7 @@ pub spec fn has_dumped(before: Supply, after: Supply, cause: Cause, now: Moment)
     and after.switch == before.switch.unheated()
     and after.helium == before.helium - record.helium_lost
     and after.coil == record.peak
+    and has_ended_job(before, after, :quenched)
 }
 
 // The emergency button, which quenches the magnet on purpose.
@@ -310,6 +396,28 @@ pub spec fn has_run_its_course(before: Supply, after: Supply, seconds: Int) -> B
     and (seconds < planned or has_arrived(before, after, running.course, seconds - planned))
 }
 
+// **Quotes.** A job never quenches the magnet, and takes just the time and the helium that its plan
+// said. The magnet is then on its own with the new current, for however long.
+pub spec fn has_kept_to_quote(before: Supply, after: Supply, job: Job, elapsed: Int) -> Bool {
+  quoted = before.plan(job.course)
+  left = after.plan(job.course)
+  latest = after.job else return false
+  not after.is_tripped
+    and after.last_quench == before.last_quench
+    and after.helium >= 500
+    and after.coil <= 5
+    and (latest.start, latest.course) == (job.start, job.course)
+    and if elapsed < quoted.seconds() {
+      latest.outcome is :running
+        and left.seconds() == quoted.seconds() - elapsed
+        and after.helium - left.helium() == before.helium - quoted.helium()
+    } else {
+      latest.outcome is :done
+        and is_parked(after, job.course.target)
+        and after.helium == before.helium - quoted.helium()
+    }
+}
+
 // Lets simulated time pass. `now` is the real time, for the record of any quench.
 pub fn Supply.advance(edit self, seconds: Size, now: Moment) {
   claim never panics
@@ -317,35 +425,63 @@ pub fn Supply.advance(edit self, seconds: Size, now: Moment) {
 
   // **Speed.** The currents keep to the band limits, and only move while a ramp runs.
   spec ramp_left = if old @ramp is some(running) { running.course.seconds(old @output) } else { 0 }
+  spec is_manual = not (old self).is_busy()
+  spec moving = if is_manual { ramp_left } else { (old self).job_seconds_left() }
 
-  claim has_kept_to_limits(old self, self, min(seconds, ramp_left))
+  claim has_kept_to_limits(old self, self, min(seconds, moving))
 
   // A long stretch is just its seconds in turn, so no burst of speed can hide inside one.
   claim self == (old self).after_ticks(seconds, now)
 
+  // Left alone, a job keeps to its quote. One that has ended never resumes.
+  claim if (old self).running_job() is some(job) {
+    has_kept_to_quote(old self, self, job, seconds)
+  } else {
+    @job == old @job
+  }
+
+  // The next three are for time with no job. In a job, `tick` claims as much of each second.
+
   // Left alone, a ramp keeps to its plan, neither early nor late, and then stays at its target.
-  claim has_run_its_course(old self, self, seconds)
+  claim if is_manual { has_run_its_course(old self, self, seconds) }
 
   // However long it's left, a disconnected magnet keeps its current or records its loss.
-  claim if old @switch is :closed { @magnet == old @magnet or has_recorded(self, old @magnet) }
+  claim if is_manual and old @switch is :closed {
+    @magnet == old @magnet or has_recorded(self, old @magnet)
+  }
 
   // The switch settles in just the time that it had left.
-  claim has_quenched(old self, self) or has_counted_down(old @switch, @switch, seconds)
+  claim if is_manual {
+    has_quenched(old self, self) or has_counted_down(old @switch, @switch, seconds)
+  }
 
   // Time never erases a quench's record, or acknowledges it.
   claim safety.keeps_the_record(old self, self) and (@is_tripped or not old @is_tripped)
 
   for elapsed in 0..seconds {
     invariant self == (old self).after_ticks(elapsed, now)
-    invariant has_kept_to_limits(old self, self, min(elapsed, ramp_left))
-    invariant has_run_its_course(old self, self, elapsed)
-    invariant has_quenched(old self, self) or has_counted_down(old @switch, @switch, elapsed)
+    invariant has_kept_to_limits(old self, self, min(elapsed, moving))
+    invariant if (old self).running_job() is some(job) {
+      has_kept_to_quote(old self, self, job, elapsed)
+    } else {
+      @job == old @job
+    }
+
+    invariant if (old self).running_job() is some(job) and elapsed >= moving {
+      has_kept_to_quote(old self, (old self).after_ticks(moving, now), job, moving)
+    }
+
+    invariant if is_manual { has_run_its_course(old self, self, elapsed) }
+    invariant if is_manual {
+      has_quenched(old self, self) or has_counted_down(old @switch, @switch, elapsed)
+    }
+
     invariant safety.keeps_the_record(old self, self) and (@is_tripped or not old @is_tripped)
-    invariant if old @switch is :closed {
+    invariant if is_manual and old @switch is :closed {
       @switch is :closed and (@magnet == old @magnet or has_recorded(self, old @magnet))
     }
 
-    invariant if old @ramp is some(running) and not @is_tripped {
+    invariant if is_manual and old @ramp is some(running) and not @is_tripped {
       overrun = max(elapsed - running.course.seconds(old @output), 0)
       @switch == old @switch
         and @helium.units >= 500_000 - 15 * overrun
@@ -362,6 +498,13 @@ pub proof fn time_adds_up(supply: Supply, first: Size, second: Size, now: Moment
     == supply.after_ticks(first + second, now)
 
   if second > 0 { time_adds_up(supply, first, second - 1, now) }
+}
+
+// Nor does the real date matter to a job, though it differs from one SKIP or step to the next.
+pub proof fn a_job_ignores_the_date(supply: Supply, one: Moment, other: Moment) {
+  require supply.is_busy()
+
+  claim supply.after_tick(one) == supply.after_tick(other)
 }
 
 pub spec fn Supply.after_ticks(self, seconds: Int, now: Moment) -> Supply {
@@ -384,16 +527,47 @@ pub fn Supply.mid_tick(self, now: Moment) -> Supply {
 
 // Lets one second pass. A job's next step begins in the second that the one before ends.
 fn Supply.tick(edit self, now: Moment) {
+  claim never panics
+
+  // A second of a job is like any other, followed by a command that keeps the rules too.
+  spec midway = (old self).mid_tick(now)
+
+  claim if (old self).is_busy() {
+    safety.keeps_the_rules(old self, midway)
+      and safety.keeps_the_rules(midway, self)
+      and has_only_begun_a_step(midway, self)
+  } else {
+    self == Supply { ..midway, job: old @job }
+  }
+
+  claim if (old self).running_job() is some(job) { has_kept_to_quote(old self, self, job, 1) }
+
   job = @running_job() else return @simulate_second(now)
 
   // The job is set aside meanwhile, or its own commands would be refused as `busy`.
   @job = none
   @simulate_second(now)
+  spec step = job.step else :matching
+  prove not @is_tripped and @coil <= 5
+  prove @helium == old @helium - (old self).plan(job.course).load_in(step).boil_off() by {
+    cases step
+  }
+
+  proof jobs.plan_counts_down(
+    (old self).plan(job.course),
+    @plan(job.course),
+    old @ramp?.course,
+    step,
+  )
   @carry_on(job.start, job.course)
 }
 
 // What one second does to the supply and the magnet, whoever is at the controls.
 fn Supply.simulate_second(edit self, now: Moment) {
+  proved require not @is_busy()
+
+  claim @job == old @job
+
   // **Speed.** Short of a quench, the currents only move in a ramp, and within its band's limit.
   claim has_quenched(old self, self) or ramps.obeys_limits(old @output, @output)
   claim has_quenched(old self, self) or ramps.obeys_limits(old @magnet, @magnet)
