@@ -112,7 +112,5 @@ pub proof fn plan_counts_down(before: Plan, after: Plan, ramp: Course?, step: St
 
   prove every other: Step {
     after.seconds_in(other) == before.seconds_in(other) - if other == step { 1 } else { 0 }
-  } by {
-    cases step
   }
 }

@@ -221,7 +221,6 @@ pub fn Supply.start_job(edit self, course: Course) fails Refusal {
   claim safety.keeps_the_rules(old self, self)
 
   if @job_refusal(course) is some(reason) { fail reason }
-  prove @quote(course) == @plan(course)
   @carry_on(@magnet, course)
 }
 
@@ -549,9 +548,7 @@ fn Supply.tick(edit self, now: Moment) {
   @simulate_second(now)
   spec step = job.step else :matching
   prove not @is_tripped and @coil <= 5
-  prove @helium == old @helium - (old self).plan(job.course).load_in(step).boil_off() by {
-    cases step
-  }
+  prove @helium == old @helium - (old self).plan(job.course).load_in(step).boil_off()
 
   proof jobs.plan_counts_down(
     (old self).plan(job.course),
