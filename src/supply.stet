@@ -439,7 +439,8 @@ pub fn Supply.advance(edit self, seconds: Size, now: Moment) {
     @job == old @job
   }
 
-  // The next three are for time with no job. In a job, `tick` claims as much of each second.
+  // The next three are for time with no job, since a job goes on to its next step. The claims on
+  // `tick` and `simulate_second` say as much of each of its seconds.
 
   // Left alone, a ramp keeps to its plan, neither early nor late, and then stays at its target.
   claim if is_manual { has_run_its_course(old self, self, seconds) }
@@ -579,6 +580,7 @@ fn Supply.simulate_second(edit self, now: Moment) {
   }
 
   claim if old @ramp is some(running) { has_kept_to_plan(old self, self, running.course, 1) }
+  claim has_quenched(old self, self) or has_counted_down(old @switch, @switch, 1)
 
   // A cold coil that is well under the liquid never quenches by itself.
   claim if old @coil <= 5 and old @helium >= 401 { not has_quenched(old self, self) }
