@@ -1,7 +1,7 @@
 # Notes
 
 ## Open questions
-None. The owner has settled the seven that were here, and the answers are at the end.
+- **Should HELIUM be able to leave a running ramp or job short?** Its ticket has it set any level, even during a rehearsal. But rules 3, 7 and 8 promise that a ramp or a job finishes, and the owner has settled that this takes the reserve of 500 L. So a level that would leave one to end with less gets `low_helium`, and the ramp or the job goes on. That holds even if the level is too high to cause a quench. To spring it anyway, send HOLD first. If HELIUM should stop the ramp itself, or let it run on and perhaps quench, the owner has to say which.
 
 ## Rules that must always hold
 1. The heater never turns on unless the supply's current matches the magnet's.
@@ -14,6 +14,8 @@ None. The owner has settled the seven that were here, and the answers are at the
 8. Every second of a job keeps rules 1 to 6, and they're checked as firmly as outside one.
 9. A job goes the same way however SKIP or `--speed` cuts up its time, even when one SKIP spans it all.
 10. An ended job never resumes, and only the next accepted FIELD changes its record.
+11. Once HELIUM has answered OK, the level is exactly the one given, and a restart keeps it.
+12. HELIUM by itself never moves a current, the switch or the coil's temperature.
 
 ## Other rules
 - Simulated time moves once in each real second, by `--speed` seconds, so the first step of a ramp may come at any point in its first real second.
@@ -28,6 +30,8 @@ None. The owner has settled the seven that were here, and the answers are at the
 - A blank line gets no reply, and a line that never ends isn't run. A client that's silent for an hour, or takes a minute over one line, is disconnected, and any ramp goes on.
 - Requests that arrive together are run in order, even after a refusal. If their sender hangs up, they still run, up to 64 KB of replies (about 400 commands).
 - A field is read as a current is, so zeros after its sixth decimal don't count.
+- A level is read as a current is, so zeros after its third decimal don't count.
+- HELIUM's `low_helium` has an explanation of its own, since FILL wouldn't help there.
 - A QUENCH that's refused for `no_current` doesn't end a job.
 - In the second that one step of a job ends, the job is already in the next, and that's the step that JOB shows if it's ended then.
 - FIELD's `low_helium` has the same explanation as RAMP's, though it's about the whole job.
