@@ -306,6 +306,28 @@ pub fn Supply.fill(edit self) {
   @helium = cryostat.capacity
 }
 
+// Sets the level for a drill. A ramp or a job that's running was promised the helium to finish, so
+// that can't be taken away.
+pub fn Supply.set_helium(edit self, level: Level) fails Refusal {
+  claim self == if succeeds { Supply { ..old self, helium: level } } else { old self }
+
+  // It can always add helium, as FILL does, and can take any amount while nothing is running.
+  claim if level >= old @helium or (old @ramp is none and not (old self).is_busy()) { succeeds }
+
+  if @helium_to_finish() is some(needed) and level - needed < cryostat.reserve {
+    fail Refusal.helium_in_use
+  }
+
+  @helium = level
+}
+
+// What the running job or ramp has yet to boil, if there is one.
+fn Supply.helium_to_finish(self) -> Litres? {
+  if @running_job() is some(job) { return @plan(job.course).helium() }
+  running = try @ramp
+  helium_for(running.course, @output, @switch)
+}
+
 fn Supply.load(self) -> Load {
   heater_is_on = @switch.is_heated()
   if @ramp is not none { return cryostat.load_of_ramp(heater_is_on) }

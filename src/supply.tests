@@ -161,6 +161,17 @@ fn Model.set_heater(edit self, is_on: Bool) -> Bool {
   true
 }
 
+fn Model.set_helium(edit self, level: Int) -> Bool {
+  var trial = Model { ..self, helium: level }
+  while trial.is_busy() or trial.is_ramping() {
+    trial.second(Moment.epoch())
+    if trial.helium < 500_000 { return false }
+  }
+
+  @helium = level
+  true
+}
+
 // These few values make it likely that currents match, and that ramps end near a band's edge.
 table Target | amps: Current {
   zero       | 0
@@ -178,6 +189,15 @@ table Pace | rate: units.Rate? {
   crawl    | 0.017
 }
 
+table Drill    | level: Level {
+  dry          | 0
+  coil_bare    | 380
+  short        | 499.999
+  on_reserve   | 500
+  little_spare | 512.345
+  full         | 1_000
+}
+
 table Wait   | seconds: Size {
   instant    | 1
   warming    | 30
@@ -193,6 +213,7 @@ type Action =
   | heater(Bool)
   | hold
   | fill
+  | helium(Drill)
   | button
   | reset
   | restart
@@ -203,6 +224,7 @@ fn Model.act(edit self, action: Action, now: Moment) -> Bool {
     :ramp(target, pace) => return @start_ramp(target.amps.units, pace.rate?.units else 500)
     :job(target, pace) => return @start_job(target.amps.units, pace.rate?.units else 500)
     :heater(is_on) => return @set_heater(is_on)
+    :helium(drill) => return @set_helium(drill.level.units)
     :hold => @target = @output
     :fill => @helium = 1_000_000
     :button => if @magnet > 0 { @quench(true, now) } else { return false }
@@ -224,6 +246,7 @@ fn Supply.act(edit self, action: Action, now: Moment) -> Refusal? {
       :heater(is_on) => if is_on { @heater_on() } else { @heater_off() }
       :hold => @hold()
       :fill => @fill()
+      :helium(drill) => @set_helium(drill.level)
       :button => @press_quench_button(now)
       :reset => @reset()
       :restart => @restart()
@@ -271,11 +294,12 @@ fn pick<T: Copy + Owned>(edit rng: random.Rng, choices: [T]) -> T {
 
 // Favors ramps and the heater, so that the magnet is often charged and often disconnected.
 fn random_action(edit rng: random.Rng) -> Action {
-  match rng.below(12) {
+  match rng.below(13) {
     0..=3 => :ramp(pick(edit rng, Target.all), pick(edit rng, Pace.all))
     4..=6 => :heater(rng.below(2) == 0)
     7 => :fill
     8 | 9 => :job(pick(edit rng, Target.all), pick(edit rng, Pace.all))
+    10 => :helium(pick(edit rng, Drill.all))
     else => pick<Action>(edit rng, [:hold, :button, :reset, :reset, :restart])
   }
 }

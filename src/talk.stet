@@ -33,7 +33,7 @@ pub fn handle_connection(edit connection: listener.Connection) {
 
     reply = respond(request) catch e {
       match e {
-        Refusal(reason) => replies.refusal(reason.name, reason.explanation)
+        Refusal(reason) => replies.refusal(reason.word(), reason.explanation)
         error.Error(failure) => {
           Log.line("can't save a command: {failure}")
 
