@@ -66,6 +66,7 @@ pub fn run(edit supply: Supply, command: Command, now: Moment) -> Text fails Ref
     :heater_on => supply.heater_on()
     :heater_off => supply.heater_off()
     :fill => supply.fill()
+    :helium(level) => supply.set_helium(level)
     :quench => supply.press_quench_button(now)
     :reset => supply.reset()
     :skip(seconds) => supply.advance(seconds, now)
@@ -82,7 +83,7 @@ spec fn has_no_side_effect(before: Supply, after: Supply, command: Command) -> B
     and (after.ramp == before.ramp or command is :ramp(_) | :field(_) | :hold)
     and (after.switch == before.switch or command is :heater_on | :heater_off | :field(_))
     and (after.job == before.job or command is :field(_) | :hold)
-    and (after.helium == before.helium or command is :fill)
+    and (after.helium == before.helium or command is :fill | :helium(_))
     and (after.is_tripped == before.is_tripped or command is :reset)
 }
 
@@ -98,6 +99,13 @@ spec fn is_allowed(supply: Supply, command: Command) -> Bool {
     :field(course) => is_ready and supply.helium - supply.quote(course).helium() >= 500
     :heater_on => is_heated or (is_idle and supply.output == supply.magnet)
     :heater_off => not is_heated or is_still
+    :helium(level) => if supply.running_job() is some(job) {
+      level - supply.plan(job.course).helium() >= 500
+    } else if supply.ramp is some(running) {
+      level - helium_for(running.course, supply.output, supply.switch) >= 500
+    } else {
+      true
+    }
     :quench => supply.magnet > 0
     :hold | :fill | :reset | :skip(_) => true
   }
@@ -113,6 +121,7 @@ pub spec fn is_done(before: Supply, after: Supply, command: Command, now: Moment
     :heater_on => after.switch == if was_heated { before.switch } else { :warming(30) }
     :heater_off => after.switch == if was_heated { :cooling(60) } else { before.switch }
     :fill => after.helium == 1_000
+    :helium(level) => after.helium == level
     :quench => safety.has_recorded(after, before.magnet) and has_dumped(before, after, :button, now)
     :reset => not after.is_tripped
     :skip(seconds) => after == before.after_ticks(seconds, now)

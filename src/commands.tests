@@ -52,6 +52,7 @@ test "HELP shows how each command is written" {
   var supply = Supply()
   expect supply.send(["HELP"]).starts_with("OK STATUS, PLAN amps [rate], RAMP amps [rate], HOLD, ")
   expect supply.send(["HELP"]).ends_with(", PLAN FIELD tesla [rate], FIELD tesla [rate], JOB, HELP")
+  expect supply.send(["HELP"]).contains(", FILL, HELIUM litres, QUENCH, ")
 }
 
 test "a plan starts nothing" {

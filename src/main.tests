@@ -656,3 +656,53 @@ test "a job ends the same at any speed, with nobody connected" {
     )
   })
 }
+
+// ## Drills
+
+test "an instructor sets the helium, and the magnet goes by the new level" {
+  with_server(() => {
+    expect_refusal(["HELIUM 1000.001", "HELIUM -1", "HELIUM 450.0001", "HELIUM full"], "bad_level")
+    expect_refusal(["HELIUM", "HELIUM 1 2"], "usage")
+    expect reading(send("ann", "STATUS"), "helium") == "1000.000"
+
+    // A low level stops ramps and jobs from starting, and survives a crash.
+    rehearse(["FIELD 1.5", "SKIP 1290"])
+    low = "OK state=holding output=0.000 magnet=250.000 field=1.500000 heater=off switch=closed helium=450.000 coil=4.200"
+    expect_reply("helium 450", low)
+    expect_refusal(["FIELD 0", "RAMP 250"], "low_helium")
+    crash_and_hang_up()
+    expect_reply("STATUS", low)
+    expect_reply("JOB", "OK job=done from=0.000000 goal=1.500000")
+
+    // A millilitre decides whether a job can start.
+    rehearse(["HELIUM 521.449"])
+    expect_reply(
+      "PLAN FIELD 0",
+      "OK current=0.000 seconds=1290 helium_needed=21.450 steps=match:600,warm:30,ramp:600,cool:60 refusal=low_helium",
+    )
+    rehearse(["HELIUM 521.45", "FIELD 0"])
+    run_down = "OK state=holding output=0.000 magnet=0.000 field=0.000000 heater=off switch=closed"
+    expect_reply("SKIP 1290", "{run_down} helium=500.000 coil=4.455")
+    expect_reply("HELIUM 1000", "{run_down} helium=1000.000 coil=4.455")
+    expect_reply("FILL", "{run_down} helium=1000.000 coil=4.455")
+
+    // A coil that's out of the liquid warms until it quenches.
+    rehearse(["FIELD 3", "SKIP 6090"])
+    bare = "OK state=holding output=0.000 magnet=500.000 field=3.000000 heater=off switch=closed helium=380.000"
+    expect_reply("HELIUM 380", "{bare} coil=4.200")
+    expect_reply("SKIP 66", "{bare} coil=5.193")
+    quenched = send("ann", "SKIP 1")
+    at = reading(quenched, "at") else panic("there was no quench")
+    dumped = "OK state=quenched output=0.000 magnet=0.000 field=0.000000 heater=off switch=closed"
+    record =
+      "quench=overheated at={at} dumped=500.000 energy=5000.000 helium_lost=380.000 peak=54.200"
+    expect quenched == "{dumped} helium=0.000 coil=54.200 {record}"
+
+    // More helium doesn't acknowledge the quench, or cool the coil at once.
+    expect_reply("HELIUM 600", "{dumped} helium=600.000 coil=54.200 {record}")
+    rehearse(["RESET", "HELIUM 0"])
+    expect_reply("SKIP 3000", "{run_down} helium=0.000 coil=44.200")
+    rehearse(["HELIUM 1000"])
+    expect_refusal(["FIELD 1"], "coil_warm")
+  })
+}

@@ -1,6 +1,7 @@
 // Reads a request from a line of text.
+import ./cryostat { Level }
 import ./ramps { Course }
-import ./units { Amps, Current, Field, Rate, Tesla }
+import ./units { Amps, Current, Field, Litres, Rate, Tesla }
 
 const max_skip = 86_400
 
@@ -12,6 +13,7 @@ pub const forms: [Str] = [
   "HOLD",
   "HEATER ON|OFF",
   "FILL",
+  "HELIUM litres",
   "QUENCH",
   "RECORD",
   "RESET",
@@ -34,6 +36,7 @@ pub type Command =
   | heater_on
   | heater_off
   | fill
+  | helium(Level)
   | quench
   | reset
   | skip(SkipSeconds)
@@ -43,6 +46,7 @@ pub table BadLine | explanation: Str {
   usage           | "the command has the wrong arguments, so see HELP"
   bad_current     | "a current is 0 to 500 A, with three decimals at most"
   bad_field       | "a field is 0 to 3 T, with six decimals at most"
+  bad_level       | "a level is 0 to 1000 L, with three decimals at most"
   bad_rate        | "a rate is at least 0.001 A/s, with three decimals at most"
   bad_seconds     | "a skip is 1 to 86400 whole seconds"
 }
@@ -67,6 +71,7 @@ pub fn parse(line: [u8]) -> Request fails BadLine {
     ["HEATER", "ON"] => :command(:heater_on)
     ["HEATER", "OFF"] => :command(:heater_off)
     ["FILL"] => :command(:fill)
+    ["HELIUM", level] => :command(:helium(parse_level(level)))
     ["QUENCH"] => :command(:quench)
     ["RESET"] => :command(:reset)
     ["SKIP", seconds] => :command(:skip(parse_seconds(seconds)))
@@ -92,6 +97,11 @@ fn parse_field(word: Str) -> Field {
 fn parse_current(word: Str) -> Current {
   amps = Amps.read(word) else fail BadLine.bad_current
   Current.of(amps) else fail BadLine.bad_current
+}
+
+fn parse_level(word: Str) -> Level {
+  litres = Litres.read(word) else fail BadLine.bad_level
+  Level.of(litres) else fail BadLine.bad_level
 }
 
 fn parse_rate(word: Str) -> Rate {

@@ -21,6 +21,18 @@ test "a field is never rounded or brought into range" {
   expect parse("{each("FIELD", "PLAN FIELD")} {word}{each("", " 0")}") fails :bad_field
 }
 
+test "a level is read as a current is" {
+  expect parse("helium {each("450", "450.0000", "+450")}") == :command(:helium(450))
+  expect parse("HELIUM 0") == :command(:helium(0))
+  expect parse("HELIUM .001") == :command(:helium(0.001))
+  expect parse("HELIUM 1000") == :command(:helium(1_000))
+}
+
+test "a level is never rounded or brought into range" {
+  word = each("-0.001", "1000.001", "1.0005", "1e30", "99999999999999999999", "nan", "5L", ".")
+  expect parse("HELIUM {word}") fails :bad_level
+}
+
 test "a rate has to be more than zero" {
   expect parse("PLAN 1 {each("0", "-1", "0.0001", "fast")}") fails :bad_rate
 }
