@@ -1,4 +1,5 @@
 // Rehearsals, as an engineer would type them.
+import ./cryostat { Level }
 import ./units { Amps, Current }
 
 // Sends each line in turn, and returns the reply to the last.
@@ -390,6 +391,54 @@ test "however it's skipped, a job reads as if it were done by hand" (
   }
 }
 
+// ## Drills
+
+test "HELIUM can leave a running ramp just the helium to finish, but no less" {
+  (setup, least, short, magnet) = each(
+    ("RAMP 100,SKIP 50", "500.750", "500.749", "0.000"),
+    ("HEATER ON,SKIP 30,RAMP 100,SKIP 50", "504.500", "504.499", "100.000"),
+  )
+  var supply = Supply()
+  status = supply.send(setup.split(',').list())
+  expect supply.send(["HELIUM {each(short, "0")}"]) fails Refusal.helium_in_use
+  expect supply.send(["STATUS"]) == status
+
+  expect shows(supply.send(["HELIUM {least}"]), "state=ramping helium={least} remaining=150")
+  expect shows(supply.send(["SKIP 150"]), "output=100.000 magnet={magnet} helium=500.000")
+}
+
+test "in each step of a job, HELIUM has to leave enough for all the rest" {
+  (seconds, least, short) = each(
+    (100, "504.750", "504.749"),
+    (200, "504.250", "504.249"),
+    (230, "503.800", "503.799"),
+    (330, "500.800", "500.799"),
+    (489, "500.005", "500.004"),
+  )
+  var supply = persistent_at("100")
+  status = supply.send(["FIELD 0.3", "SKIP {seconds}"])
+  expect supply.send(["HELIUM {each(short, "0")}"]) fails Refusal.helium_in_use
+  expect supply.send(["STATUS"]) == status
+
+  expect shows(supply.send(["HELIUM {least}"]), "helium={least} job_remaining={490 - seconds}")
+  expect shows(supply.send(["SKIP 86400"]), "state=holding magnet=50.000 helium=500.000")
+  expect shows(supply.send(["JOB"]), "job=done")
+}
+
+test "once a ramp or a job is held or over, HELIUM can empty the vessel" {
+  var supply = persistent_at("100")
+  _ = supply.send([each("RAMP 100", "FIELD 0.3"), "SKIP 10", each("HOLD", "SKIP 480")])
+  coil = supply.coil
+  expect shows(supply.send(["HELIUM 0"]), "state=holding helium=0.000 coil={coil}")
+}
+
+test "a switch that's settling by hand goes on doing so, and its coil can quench meanwhile" {
+  var supply = persistent_at("500")
+  _ = supply.send(["RAMP 500", "SKIP 3000", "HEATER ON", "SKIP 10"])
+  expect shows(supply.send(["HELIUM 0"]), "switch=warming remaining=20 helium=0.000")
+  expect shows(supply.send(["SKIP 3"]), "quench=overheated dumped=500.000 helium_lost=0.000")
+}
+
 // ## Advice
 
 // Sends a line, and does what each refusal says to. Returns whether it was accepted in the end.
@@ -431,4 +480,10 @@ test "that advice also gets a job through, and gets past one" (to: Current, rate
   setup = each("STATUS", "RAMP 100", "QUENCH", "FIELD 1", "FIELD 1,SKIP 3010")
   _ = supply.send(setup.split(',').list())
   expect supply.insist(each("HEATER ON", "FIELD {units.field(to)} {Amps.units(rate)}"))
+}
+
+test "that advice also gets any level set" (level: Level) {
+  var supply = persistent_at("500")
+  _ = supply.send([each("RAMP 100", "FIELD 1")])
+  expect supply.insist("HELIUM {level}") and supply.helium == level
 }

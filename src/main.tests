@@ -706,3 +706,58 @@ test "an instructor sets the helium, and the magnet goes by the new level" {
     expect_refusal(["FIELD 1"], "coil_warm")
   })
 }
+
+test "when an instructor drains the vessel as an engineer starts, one of them gets low_helium" {
+  (request, seconds, helium_left) =
+    each(("RAMP 100", 200, "999.000"), ("FIELD 0.6", 490, "992.400"))
+  with_server(() => {
+    replies = simulate(only: [], () => tasks.map(["HELIUM 450", request], line => send(line, line)))
+    expect replies.count(reply => reply.starts_with("ERR low_helium ")) == 1
+
+    helium = reading(send("ann", "SKIP {seconds}"), "helium")
+    expect helium == if replies[0].starts_with("OK ") { "450.000" } else { helium_left }
+  })
+}
+
+test "a level that would starve a ramp is refused with advice of its own" {
+  with_server(() => {
+    rehearse(["RAMP 100"])
+    expect_reply(
+      "HELIUM 450",
+      "ERR low_helium the ramp or job would end with less than 500 L, so wait for it or send HOLD",
+    )
+    rehearse(["HOLD", "HELIUM 450"])
+    expect_reply(
+      "RAMP 100",
+      "ERR low_helium the ramp would end with less than 500 L of helium, so send FILL or go faster",
+    )
+  })
+}
+
+test "whatever fails, a level that was confirmed or polled is never lost" {
+  with_server(() => {
+    (confirmed, polled) = simulate(() => {
+      tasks.all(() => send("ann", "HELIUM 450.001"), () => send("bob", "STATUS"))
+    })
+
+    restart_after(:power_failure)
+    helium = reading(send("cy", "STATUS"), "helium")
+    if helium == "450.001" {
+      expect not confirmed.starts_with("ERR not_saved ")
+    } else {
+      expect helium == "1000.000"
+      expect not confirmed.starts_with("OK ") and reading(polled, "helium") != "450.001"
+    }
+  })
+}
+
+test "a magnet that's left in too little helium quenches by the clock, with nobody connected" {
+  with_server_at(1, () => {
+    rehearse(["FIELD 3", "SKIP 6090", "HELIUM 380"])
+    close("setup")
+    wait(66s)
+    expect poll_amps("magnet") == 500
+    wait(1s)
+    expect reading(send("ann", "STATUS"), "quench") == "overheated"
+  })
+}

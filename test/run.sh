@@ -94,6 +94,15 @@ kill -9 "$pid"
 wait "$pid" 2> /dev/null || true
 start_server --speed 0 --data jobs
 expect_reply JOB 'OK job=done from=3.000000 goal=2.906400'
+
+# The highest level, on the longest line, and the lowest, which survives a crash.
+expect_reply "$(printf 'HELIUM 1000.%01012d' 0)" 'OK state=holding *helium=1000.000 *'
+expect_reply 'HELIUM 0' 'OK state=holding *magnet=484.400 *helium=0.000 coil=4.200'
+kill -9 "$pid"
+wait "$pid" 2> /dev/null || true
+start_server --speed 0 --data jobs
+expect_reply STATUS 'OK state=holding *magnet=484.400 *helium=0.000 coil=4.200'
+expect_reply 'SKIP 86400' 'OK state=quenched *quench=overheated *dumped=484.400 *'
 kill "$pid"
 wait "$pid"
 
