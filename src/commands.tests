@@ -439,6 +439,14 @@ test "a switch that's settling by hand goes on doing so, and its coil can quench
   expect shows(supply.send(["SKIP 3"]), "quench=overheated dumped=500.000 helium_lost=0.000")
 }
 
+test "README.md's drill runs as written" {
+  var supply = Supply()
+  _ = supply.send(["FIELD 3", "SKIP 6090"])
+  expect supply.send(["HELIUM 450", "FIELD 0"]) fails Refusal.low_helium
+  expect shows(supply.send(["HELIUM 380", "SKIP 120"]), "state=quenched quench=overheated")
+  expect shows(supply.send(["RESET", "FILL", "SKIP 3000"]), "state=holding coil=4.200")
+}
+
 // ## Advice
 
 // Sends a line, and does what each refusal says to. Returns whether it was accepted in the end.

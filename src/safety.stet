@@ -55,7 +55,8 @@ pub fn moves_only_at_a_safe_rate(before: Supply, after: Supply) -> Bool {
 }
 
 // No clock is saved, or an idle supply would write to the disk every second. But a ramp boils
-// helium at a fixed rate, so what has gone limits how long it can have run.
+// helium at a fixed rate, so what has gone limits how long it can have run. What HELIUM takes
+// away counts too, so it's the claims on `commands.run` that show that it moves no current.
 fn most_seconds_ramped(before: Supply, after: Supply) -> Int {
   if before.ramp is none { return 0 }
   each_second = cryostat.load_of_ramp(before.switch is :open).boil_off()
