@@ -1,5 +1,33 @@
 # Reviews
 
+## 2027-01-09, at 41acf2a
+**One bug found,** which takes a failing disk. This review looked where the one below didn't, on the built server.
+
+- **Numbers.** 60,000 generated spellings, with long runs of zeros, exponents and values near powers of two, were read as currents, fields and rates, and 6,000 as levels. Each reply matched exact arithmetic. Also the largest rate through a restart, a byte order mark, telnet's codes, bare CRs, comments, and replies sent back as requests.
+- **Clients and time.** The clock kept pace under floods from up to 200 clients, though one flood held up a newcomer for 10 s. Also the minute for a line in real time, 15,000 connections in turn, a half-closed script of 50,000 lines, and SIGTERM during scripts.
+- **Starting and stopping.** 486 kills and full-disk errors, one at each disk call of a start and a stop, on new, clean and crashed data. Six signals during a job, closed output, a second server during a job, `DATA_THERE`, odd paths, a folder with other files in it, and one data folder inside another.
+- **Saving.** 150 copies of a busy server's folder, syncs that fail once or for good, syncs of up to 80 s, and a disk that turns read-only.
+
+### Bug: while the disk stays broken, polls show a current that a restart then loses
+**Input.** Start a new magnet with `--speed 0`, and send `FIELD 3` and `SKIP 6090`. Then have the disk fail a sync and refuse to truncate, as one does that turns read-only after an error:
+
+    strace -f -o /dev/null -p PID -e inject=fdatasync,ftruncate:error=EIO
+
+Send `QUENCH`, which gets `ERR unconfirmed the command may or may not have been saved, so check with STATUS`. Reconnect, and send `STATUS` and `RECORD`. Stop the server, start it without the fault, and send `STATUS`.
+
+**Right answer.** The two STATUS replies agree on the magnet's current, whether or not the quench counted, or else the first says that it can't tell yet. The refusal and README.md both say that STATUS settles an `unconfirmed` command, and rule 5 in NOTES.md says that a restart never loses a current that a poll has shown.
+
+**What it did.** Five seconds after the refusal, STATUS gave `OK state=holding output=0.000 magnet=500.000 …`, and RECORD gave `OK quench=none`. After the restart, STATUS gave `OK state=quenched output=0.000 magnet=0.000 … quench=button … dumped=500.000 …`. That happened after both SIGTERM, which exited with 0, and a kill.
+
+The clock does it too, and then no client gets an error. At `--speed 100`, in the `ramp` step of `FIELD 0` from 3 T, a poll showed `magnet=353.000` five seconds into such a fault, and a restart showed `magnet=332.500`.
+
+If only the sync fails, the replies agree. That includes `set_disk_fault(:error)` in a test, which doesn't show the bug.
+
+### For the owner to decide
+The four points below still stand, and there's one more.
+
+- **A script's last line is dropped without a word if it has no newline.** With the heater on and `RAMP 500` running, I sent `SKIP 3000\nHEATER OFF` and closed the sending side. The only reply was SKIP's OK. The heater stayed on, and `SKIP 86400` then quenched the magnet. NOTES.md says that such a line isn't run, which is safe, but an ERR would tell the sender.
+
 ## 2027-01-09, at 768d886
 **No bug found.** All of this was tried on the built server.
 
