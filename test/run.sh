@@ -1,34 +1,8 @@
 #!/bin/bash
 # Runs the built server, on real sockets and a real disk. The test runner sets PROGRAM and PORT.
 set -e
+source "$(dirname "$0")/helpers.sh"
 trap 'kill "$pid" 2> /dev/null || true' EXIT
-
-fail() { echo "$1"; exit 1; }
-
-# Opens a connection as file descriptor 3.
-connect() { exec 3<> "/dev/tcp/127.0.0.1/$PORT"; }
-
-start_server() {
-  "$PROGRAM" --listen "127.0.0.1:$PORT" "$@" &
-  pid=$!
-  for _ in $(seq 200); do
-    (connect) 2> /dev/null && break
-    sleep 0.1
-  done
-  connect
-}
-
-# Sends the request $1, and leaves its reply in $reply.
-ask() {
-  printf '%s\n' "$1" >&3
-  read -r -t 20 reply <&3 || fail "$1 got no reply"
-}
-
-# Sends the request $1, whose reply has to match the pattern $2.
-expect_reply() {
-  ask "$1"
-  [[ $reply == $2 ]] || fail "$1 gave $reply"
-}
 
 # Runs another server with the arguments after $2. It has to exit with $1, and $2 says why.
 expect_exit() {
@@ -48,8 +22,7 @@ expect_exit 2 'a bad option' --listen 127.0.0.1:0 --speed 3601
 expect_exit 1 'a busy port' --listen "127.0.0.1:$PORT" --data other
 expect_reply STATUS 'OK *output=500.000 magnet=500.000 *'
 
-kill -9 "$pid"
-wait "$pid" 2> /dev/null || true
+kill_server
 start_server --speed 3600
 expect_reply STATUS 'OK *output=0.000 magnet=500.000 *'
 expect_reply 'HEATER ON' 'ERR mismatch *'
@@ -90,16 +63,14 @@ for request in 'FIELD 3' 'SKIP 86400' FILL; do expect_reply "$request" 'OK *'; d
 expect_reply 'PLAN FIELD 0 0.001' 'OK current=0.000 seconds=503090 *refusal=low_helium'
 expect_reply 'FIELD 2.9064 0.001' 'OK current=484.400 seconds=21378 helium_needed=497.190 *'
 expect_reply 'SKIP 86400' 'OK state=holding output=0.000 magnet=484.400 *helium=502.810 *'
-kill -9 "$pid"
-wait "$pid" 2> /dev/null || true
+kill_server
 start_server --speed 0 --data jobs
 expect_reply JOB 'OK job=done from=3.000000 goal=2.906400'
 
 # The highest level, on the longest line, and the lowest, which survives a crash.
 expect_reply "$(printf 'HELIUM 1000.%01012d' 0)" 'OK state=holding *helium=1000.000 *'
 expect_reply 'HELIUM 0' 'OK state=holding *magnet=484.400 *helium=0.000 coil=4.200'
-kill -9 "$pid"
-wait "$pid" 2> /dev/null || true
+kill_server
 start_server --speed 0 --data jobs
 expect_reply STATUS 'OK state=holding *magnet=484.400 *helium=0.000 coil=4.200'
 expect_reply 'SKIP 86400' 'OK state=quenched *quench=overheated *dumped=484.400 *'
