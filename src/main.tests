@@ -2,8 +2,8 @@
 import tasks
 import time
 import server/scenarios {
-  checkpoint, close, kill, move_clock, power_loss, send_sigterm, set_disk_fault, start, wait,
-  write_bytes, write_bytes_until,
+  checkpoint, close, kill, main_host, move_clock, power_loss, send_sigterm, set_disk_fault, start,
+  wait, write_bytes, write_bytes_until,
 }
 import ./units { Amps }
 
@@ -185,13 +185,16 @@ fn reading(reply: Str, name: Str) -> Text? {
 
 type Stop = shutdown | crash | power_failure
 
-fn restart_after(stop: Stop) {
+fn stop_by(stop: Stop) {
   match stop {
     :shutdown => send_sigterm()
     :crash => kill()
     :power_failure => power_loss()
   }
+}
 
+fn restart_after(stop: Stop) {
+  stop_by(stop)
   start([])
 }
 
@@ -759,5 +762,68 @@ test "a magnet that's left in too little helium quenches by the clock, with nobo
     expect poll_amps("magnet") == 500
     wait(1s)
     expect reading(send("ann", "STATUS"), "quench") == "overheated"
+  })
+}
+
+// ## A disk that stays broken
+
+// The next change reaches the disk though its sync fails, and the store can't take it back.
+fn break_disk() {
+  main_host().edit_disk(disk => disk.false_sync_failures = 1)
+  set_disk_fault(:error)
+}
+
+fn restart_on_a_sound_disk(stop: Stop) {
+  stop_by(stop)
+  set_disk_fault(:ok)
+  start([])
+}
+
+const polls: [Str] = ["STATUS", "RECORD", "JOB", "PLAN 100", "PLAN FIELD 0"]
+
+fn quench_on_a_broken_disk() {
+  rehearse(["FIELD 3", "SKIP 6090"])
+  break_disk()
+  expect send("presser", "QUENCH").starts_with("ERR unconfirmed ")
+}
+
+test "while a quench may or may not have been saved, polls say so, and HELP still answers" {
+  with_server(() => {
+    quench_on_a_broken_disk()
+    expect_refusal(polls, "in_doubt")
+    wait(5s)
+    expect_refusal(polls, "in_doubt")
+    expect send("ann", "HELP").starts_with("OK STATUS, ")
+
+    restart_on_a_sound_disk(each(Stop.all))
+    expect send("bob", "STATUS").starts_with("OK ")
+  })
+}
+
+test "once the disk works again, polls answer unprompted, and a restart agrees with them" {
+  with_server(() => {
+    quench_on_a_broken_disk()
+    wait(each(0s, 5m))
+    set_disk_fault(:ok)
+    wait(5s)
+    shown = polls.map(poll => send("ann", poll))
+    expect shown.all(reply => reply.starts_with("OK "))
+
+    restart_after(each(Stop.all))
+    expect polls.map(poll => send("bob", poll)) == shown
+  })
+}
+
+test "a second that may or may not have been saved puts polls in doubt too" {
+  with_server_at(100, () => {
+    rehearse(["FIELD 3", "SKIP 6090", "FIELD 0", "SKIP 4800"])
+    expect reading(send("ann", "STATUS"), "step") == "ramp"
+    break_disk()
+    wait(5s)
+    expect_refusal(polls, "in_doubt")
+
+    set_disk_fault(:ok)
+    wait(5s)
+    expect send("ann", "STATUS").starts_with("OK state=ramping ")
   })
 }
