@@ -827,3 +827,81 @@ test "a second that may or may not have been saved puts polls in doubt too" {
     expect send("ann", "STATUS").starts_with("OK state=ramping ")
   })
 }
+
+table Order | line: Str {
+  field     | "FIELD 0.3"
+  ramp      | "RAMP 50"
+  hold      | "HOLD"
+  heater    | "HEATER OFF"
+  fill      | "FILL"
+  helium    | "HELIUM 700"
+  quench    | "QUENCH"
+  reset     | "RESET"
+  skip      | "SKIP 40"
+  status    | "STATUS"
+}
+
+type Disk = sound | full | broken
+type Round { disk: Disk, together: [Order; 2], waits: Bool }
+
+fn set_disk(disk: Disk) {
+  main_host().edit_disk(it => it.false_sync_failures = if disk is :broken { 1 } else { 0 })
+  fault: scenarios.DiskFault = match disk {
+    :sound => :ok
+    :full => :full
+    :broken => :error
+  }
+
+  set_disk_fault(fault, optional: true)
+}
+
+// What a restart has to keep, as a new client is shown it, or none if a poll is in doubt.
+fn lasting_readings(client: Str) -> List<Text?>? {
+  replies = ["STATUS", "RECORD", "JOB"].map(poll => send(client, poll))
+  if replies.any(reply => reply.starts_with("ERR in_doubt ")) { return none }
+
+  expect replies.all(reply => reply.starts_with("OK "))
+  ["magnet", "helium", "quench", "at", "dumped", "from", "goal"].map(
+    name => reading(replies.join(" "), name)
+  )
+}
+
+fn expect_a_restart_to_agree_after(rounds: [Round]) {
+  with_server_at(each(0, 1), () => {
+    began = Clock.now()
+    rehearse(["HEATER ON", "SKIP 30", "RAMP 100", "SKIP 180"])
+    for number, round in rounds {
+      set_disk(round.disk)
+      _ = tasks.map_index(2, i => send("client {number}.{i}", round.together[i].line))
+      if round.waits { wait(5s) }
+    }
+
+    // The polls and the power failure all come between two of the clock's seconds.
+    wait((Clock.now() - began).round_down(1s) + 1.2s - (Clock.now() - began))
+    shown = lasting_readings("ann")
+    power_loss()
+    set_disk(:sound)
+    start([])
+    if shown is not none {
+      expect lasting_readings("bob") == shown
+    } else {
+      // Doubt takes a broken disk, and doesn't outlast it by more than five seconds.
+      last_broken = rounds.find_last_where(round => round.disk is :broken)
+      expect last_broken is some(at) and not rounds[at..].any(it => it.disk is :sound and it.waits)
+    }
+  })
+}
+
+test "whichever save meets a failing disk, a restart agrees with the last polls" {
+  round = Round {
+    disk: each(:full, :broken),
+    together: [each(Order.all), :status],
+    waits: each(false, true),
+  }
+
+  expect_a_restart_to_agree_after([round])
+}
+
+test "however the disk fails and mends, a restart agrees with the last polls" (rounds: [Round; 4]) {
+  expect_a_restart_to_agree_after(rounds)
+}
