@@ -16,10 +16,12 @@
 10. An ended job never resumes, and only the next accepted FIELD changes its record.
 11. Once HELIUM has answered OK, the level is exactly the one given, and a restart keeps it.
 12. HELIUM by itself never moves a current, the switch or the coil's temperature.
+13. Even while the disk is failing, no reply shows a current, a helium level or a record that a restart then contradicts, unless a later command or the passing of time changed it.
 
 ## Other rules
 - Simulated time moves once in each real second, by `--speed` seconds, so the first step of a ramp may come at any point in its first real second.
-- Time stands still while the server is stopped or can't save, and never catches up. A save that takes over a second loses the whole seconds that it spans. Polls still get the last saved state.
+- Time stands still while the server is stopped or can't save, and never catches up. A save that takes over a second loses the whole seconds that it spans. Polls get the last saved state meanwhile, unless it's `in_doubt`, which a save that's only slow doesn't cause.
+- A malformed poll gets its usual refusal, even while polls are `in_doubt`.
 - The server doesn't start if it can't save its restart.
 - A step of a ramp ends at a band's edge, so each leg takes a whole number of seconds, rounded up.
 - A ramp's progress is the share of its time that has passed.

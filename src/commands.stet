@@ -8,16 +8,19 @@ import ./supply {
   Supply,
 }
 
-pub fn answer(supply: Supply, query: Query) -> Text {
-  claim if query is :status { result == replies.status(supply) }
+// `saved` is none while it's in doubt what a restart would bring back.
+pub fn answer(saved: Supply?, query: Query) -> Text {
+  claim if saved is some(supply) and query is :status { result == replies.status(supply) }
+  claim if saved is none and query is not :help { result == replies.in_doubt }
 
-  match query {
-    :status => replies.status(supply)
-    :plan(course) => replies.plan(supply, course)
-    :plan_field(course) => replies.plan_field(supply, course)
-    :record => replies.record(supply)
-    :job => replies.job(supply)
-    :help => "OK {protocol.forms.join(", ")}"
+  match (query, saved) {
+    (:help, _) => "OK {protocol.forms.join(", ")}"
+    (_, none) => replies.in_doubt
+    (:status, some(supply)) => replies.status(supply)
+    (:plan(course), some(supply)) => replies.plan(supply, course)
+    (:plan_field(course), some(supply)) => replies.plan_field(supply, course)
+    (:record, some(supply)) => replies.record(supply)
+    (:job, some(supply)) => replies.job(supply)
   }
 }
 

@@ -8,13 +8,23 @@ import tasks
 import server/listener
 import server/rules
 import server/saved_state
+import ./doubt { Doubts }
 import ./state { database }
 import ./supply { has_restarted, Supply }
 import ./talk
 import ./ticker
 
 // Only a restart, a client's command and the clock change the supply. Each has its own claim.
-claim never uses saved_state.Database.change except [restart_supply, talk.respond, ticker.step]
+claim never uses saved_state.Database.change except [
+  restart_supply,
+  talk.respond,
+  ticker.step,
+  doubt.save_nothing,
+]
+
+// No reply gets round a doubt. A restart needs no tracking, since the server exits if it fails.
+claim before saved_state.Database.change() inside restart_supply, doubt.track { true }
+claim never uses saved_state.Database.state except [doubt.sure_supply]
 
 // The saved rules let a restart drop the output at once, so there's just one, before any client.
 claim never uses Supply.restart except [restart_supply]
@@ -46,7 +56,7 @@ fn run_listener(address: net.Address, speed: ticker.Speed) {
     port => Console.line("listening on {address.line_with_port(port)}"),
     connection => talk.handle_connection(edit connection),
     talk.send_goodbye,
-    background: () => ticker.run(speed),
+    background: () => { _ = tasks.all(() => ticker.run(speed), doubt.keep_settling) },
   )
   if not has_listened { tasks.quit(1) }
 }
@@ -57,7 +67,7 @@ fn main() {
   system.private_file_modes()  // so that this machine's other users can't read what it saves
   options = cli.read<Options>("magnet-supply")
   folder: Path = options.data?.path() else "data"
-  with saved_state.Store = database.open_in(folder) {
+  with saved_state.Store = database.open_in(folder), Doubts = doubt.Tally() {
     restart_supply()
     database.upkeep().run(() => run_listener(options.listen, options.speed))
   }

@@ -800,6 +800,26 @@ test "while a quench may or may not have been saved, polls say so, and HELP stil
   })
 }
 
+test "no command's reply shows a reading while polls are in doubt, or ends the doubt" {
+  with_server(() => {
+    quench_on_a_broken_disk()
+    request = each(
+      "RAMP 100",
+      "FIELD 3",
+      "HOLD",
+      "HEATER ON",
+      "HEATER OFF",
+      "FILL",
+      "HELIUM 894.4",
+      "QUENCH",
+      "RESET",
+      "SKIP 1",
+    )
+    expect send("bob", request).starts_with("ERR not_saved ")
+    expect_refusal(polls, "in_doubt")
+  })
+}
+
 test "once the disk works again, polls answer unprompted, and a restart agrees with them" {
   with_server(() => {
     quench_on_a_broken_disk()

@@ -114,6 +114,9 @@ fn describe_quench(quench: Quench) -> Text {
 
 pub fn refusal(name: Str, explanation: Str) -> Text { "ERR {name} {explanation}" }
 
+pub const in_doubt: Text =
+  refusal("in_doubt", "the last change may or may not be saved, so ask again when the disk works")
+
 pub fn not_saved(had_no_effect: Bool) -> Text {
   if had_no_effect {
     refusal("not_saved", "the command couldn't be saved, and had no effect")

@@ -4,6 +4,7 @@ import net
 import server/listener
 import server/rules
 import ./commands
+import ./doubt
 import ./protocol { Request }
 import ./refusal { Refusal }
 import ./replies
@@ -50,14 +51,14 @@ pub fn handle_connection(edit connection: listener.Connection) {
 // A query sees only what's on disk, and a command gets its reply only once it's there.
 fn respond(request: Request) -> Text {
   match request {
-    :query(query) => commands.answer(database.state().supply, query)
-    :command(command) => database.change(rules.no_caller(), (state, tx) => {
+    :query(query) => commands.answer(doubt.sure_supply(), query)
+    :command(command) => doubt.track(() => database.change(rules.no_caller(), (state, tx) => {
       claim if succeeds {
         commands.is_done(old state.supply, state.supply, command, tx.now)
       }
 
       commands.run(edit state.supply, command, tx.now)
-    })
+    }))
   }
 }
 

@@ -1,6 +1,7 @@
 // Makes simulated time pass by itself.
 import tasks
 import server/rules
+import ./doubt
 import ./state { database }
 
 // How many simulated seconds pass in each real one.
@@ -33,11 +34,11 @@ pub fn run(speed: Speed) {
 }
 
 fn step(speed: Speed) {
-  database.change(rules.no_caller(), (state, tx) => {
+  doubt.track(() => database.change(rules.no_caller(), (state, tx) => {
     claim state.supply == (old state.supply).after_ticks(speed, tx.now)
 
     state.supply.advance(speed, tx.now)
-  })
+  }))
 }
 
 // Steps are due on whole seconds from the start, so the time that one takes doesn't delay the next.
