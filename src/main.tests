@@ -1,4 +1,5 @@
 // These tests run the real main on a simulated network, disk and clock.
+import net
 import tasks
 import time
 import server/scenarios {
@@ -924,4 +925,35 @@ test "whichever save meets a failing disk, a restart agrees with the last polls"
 
 test "however the disk fails and mends, a restart agrees with the last polls" (rounds: [Round; 4]) {
   expect_a_restart_to_agree_after(rounds)
+}
+
+// ## Scripts
+
+// Sends text at once on a new connection, and reads nothing.
+fn send_script(text: Str) -> net.Conn {
+  socket = net.connect("127.0.0.1", 8090)
+  socket.add(text)
+  socket
+}
+
+test "a long script is run to its end, even if its sender hangs up at once" {
+  with_server(() => {
+    skips = "SKIP 3\n".repeat(1_000)
+    Net.close(send_script("HEATER ON\nSKIP 30\nRAMP 500\n{skips}HEATER OFF\nSKIP 60\n"))
+    wait(10s)
+    expect_reply(
+      "STATUS",
+      "OK state=holding output=500.000 magnet=500.000 field=3.000000 heater=off switch=closed helium=909.400 coil=4.455",
+    )
+  })
+}
+
+test "a script whose sender has hung up runs in order, as far as a line that isn't a command" {
+  (typo, helium) = each(("", "999.000"), ("STAUTS\n", "900.000"))
+  lines = List.filled_by(999, i => "HELIUM {i + 1}\n")
+  with_server(() => {
+    Net.close(send_script("{lines[..900].join("")}{typo}{lines[900..].join("")}"))
+    wait(10s)
+    expect reading(send("ann", "STATUS"), "helium") == helium
+  })
 }
