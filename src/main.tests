@@ -957,3 +957,63 @@ test "a script whose sender has hung up runs in order, as far as a line that isn
     expect reading(send("ann", "STATUS"), "helium") == helium
   })
 }
+
+table ScriptLine | text: Str {
+  skip           | "SKIP 3\n"
+  fill           | "fill\r\n"
+  field          | "FIELD 0.3\n"
+  hold           | "HOLD\n"
+  heater         | "HEATER ON\n"
+  help           | "HELP\n"
+  plan           | "PLAN 500\n"
+  malformed      | "SKIP\n"
+  blank          | " \n"
+}
+
+type Repeats = Int where 1 <= it <= 1_000
+type Sender = hangs_up | resets | stays
+
+// Fills 16 KB with these runs of lines, and ends with a command whose effect always shows.
+fn full_script(runs: [(ScriptLine, Repeats)]) -> Text {
+  ending = "HOLD\nHELIUM 777\n"
+  room = 16_384 - ending.size
+  var text = ""
+  for (line, repeats) in runs {
+    text.add(line.text.repeat(min(repeats, (room - text.size) / line.text.size)))
+  }
+
+  text.add("HELP\n".repeat((room - text.size) / "HELP\n".size))
+  "{text}{"\n".repeat(room - text.size)}{ending}"
+}
+
+// Sends the script to a new magnet, reads every reply, and returns the polls that follow.
+fn polls_after_reading_the_replies(text: Str) -> List<Text> {
+  start(["--listen", "127.0.0.1:8090", "--speed", "0", "--data", "other"])
+  replies = write_bytes_until("reader", text, 1m, reply => reply.contains("helium=777.000"))
+  expect replies.bytes().utf8_lossy().lines().size == text.lines().count(it => not it.is_blank())
+  polls.map(poll => send("reader", poll))
+}
+
+test "a script of 16 KB leaves the magnet the same whether or not its replies are read" (
+  runs: [(ScriptLine, Repeats); 4],
+  sender: Sender,
+) {
+  set_time_limit(120s)
+  text = full_script(runs)
+  with_server(() => {
+    socket = send_script(text)
+    match sender {
+      :hangs_up => Net.close(socket)
+      :resets => {
+        wait(10ms)
+        net.reset(socket)
+      }
+      :stays => {}
+    }
+
+    wait(10s)
+    unread = polls.map(poll => send("ann", poll))
+    Net.close(socket)
+    expect unread == polls_after_reading_the_replies(text)
+  })
+}
