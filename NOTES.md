@@ -17,6 +17,7 @@
 11. Once HELIUM has answered OK, the level is exactly the one given, and a restart keeps it.
 12. HELIUM by itself never moves a current, the switch or the coil's temperature.
 13. Even while the disk is failing, no reply shows a current, a helium level or a record that a restart then contradicts, unless a later command or the passing of time changed it.
+14. A script of up to 16 KB that's sent at once leaves the magnet the same whether or not its sender reads the replies.
 
 ## Other rules
 - Simulated time moves once in each real second, by `--speed` seconds, so the first step of a ramp may come at any point in its first real second.
@@ -30,7 +31,9 @@
 - Only the latest quench's record is kept. Its `at` is the real time at which it was simulated, even inside a SKIP.
 - A restart doesn't acknowledge a quench, refill the helium or cool the coil.
 - A blank line gets no reply, and a line that never ends isn't run. A client that's silent for an hour, or takes a minute over one line, is disconnected, and any ramp goes on.
-- Requests that arrive together are run in order, even after a refusal. If their sender hangs up, they still run, up to 64 KB of replies (about 400 commands).
+- A script goes on after a refusal that leaves the connection open. A longer one than 16 KB is answered 16 KB at a time.
+- A client that reads none of its replies for a minute, once they have backed up, is disconnected.
+- Each connection is counted as 1 MB, for a script's replies, so a server with 256 MB is `full` at 128 clients.
 - A field is read as a current is, so zeros after its sixth decimal don't count.
 - A level is read as a current is, so zeros after its third decimal don't count.
 - HELIUM's `low_helium` has an explanation of its own, since FILL wouldn't help there.

@@ -101,7 +101,6 @@ test "requests that are sent together are each answered, in order" {
   })
 }
 
-// Flushing each reply would break this, since the second write fails and ends the connection.
 test "a short script is run to its end, even if its sender hangs up at once" {
   with_server(() => {
     set_disk_fault(:slow(200ms))
@@ -936,6 +935,16 @@ fn send_script(text: Str) -> net.Conn {
   socket
 }
 
+fn read_to_end(socket: net.Conn, pause: Duration = 0s) -> Text {
+  var received = List<u8>()
+  while socket.next() is some(bytes) {
+    received.extend(bytes)
+    wait(pause)
+  }
+
+  received.utf8_lossy()
+}
+
 test "a long script is run to its end, even if its sender hangs up at once" {
   with_server(() => {
     skips = "SKIP 3\n".repeat(1_000)
@@ -1015,5 +1024,80 @@ test "a script of 16 KB leaves the magnet the same whether or not its replies ar
     unread = polls.map(poll => send("ann", poll))
     Net.close(socket)
     expect unread == polls_after_reading_the_replies(text)
+  })
+}
+
+test "the rest of a script runs if it arrives while the replies are stuck, and none is lost" {
+  with_server(() => {
+    socket = send_script("{"HELP\n".repeat(3_000)}HELIUM 7")
+    wait(1s)
+    socket.add("77\n")
+    wait(1s)
+    status = send("ann", "STATUS")
+    expect reading(status, "helium") == "777.000"
+
+    Net.shutdown(socket)
+    expect read_to_end(socket) == "{"{send("ann", "HELP")}\n".repeat(3_000)}{status}\n"
+  })
+}
+
+test "a client that reads its replies slowly isn't disconnected" {
+  with_server(() => {
+    socket = send_script("HELP\n".repeat(3_000))
+    Net.shutdown(socket)
+    expect read_to_end(socket, pause: 30s).lines().size == 3_000
+  })
+}
+
+test "a client that reads none of its replies is disconnected after a minute" {
+  with_server(() => {
+    socket = send_script("HELP\n".repeat(each(3_000, 12_000)))
+    wait(55s)
+    expect Net.peek(socket) is :has_input
+    wait(10s)
+    expect Net.peek(socket) is :broken
+  })
+}
+
+test "a script that's over the limit is run and answered in full if its replies are read" {
+  with_server(() => {
+    text = "{"JOB\n".repeat(10_000)}HELIUM 777\n"
+    replies = write_bytes_until("ann", text, 1m, reply => reply.contains("helium=777.000"))
+    expect replies.bytes().starts_with("{"OK job=none\n".repeat(10_000)}OK state=holding ")
+  })
+}
+
+test "a line that's on its way doesn't hold up earlier replies, and has a minute of its own" {
+  with_server(() => {
+    expect write_bytes("ann", "JOB\n{"JOB".pad_end(1_024)}\r", 1s).bytes() == "OK job=none\n"
+    wait(55s)
+    expect write_bytes("ann", "\nJO", 1s).bytes() == "OK job=none\n"
+    expect not write_bytes("ann", "", 55s).is_closed()
+
+    last = write_bytes("ann", "", 10s)
+    expect last.is_closed() and last.bytes().is_empty()
+  })
+}
+
+test "a line that's too long ends a script, after the earlier replies" {
+  with_server(() => {
+    reply = write_bytes("ann", "JOB\n{"JOB".pad_end(each(1_025, 9_000))}\nHELIUM 5\n", 1s)
+    expect reply.bytes() == "OK job=none\nERR too_long a line can have 1024 bytes at most\n"
+    expect reply.is_closed()
+    expect reading(send("bob", "STATUS"), "helium") == "1000.000"
+  })
+}
+
+test "a shutdown answers the script that's running" {
+  with_server(() => {
+    set_disk_fault(:slow(100ms))
+    (replies, _) = tasks.all(
+      () => write_bytes("ann", script, 10s),
+      () => {
+        wait(250ms)
+        send_sigterm()
+      },
+    )
+    expect replies.bytes().utf8_lossy().lines().size == script.lines().size
   })
 }

@@ -8,24 +8,34 @@ import ./doubt
 import ./protocol { Request }
 import ./refusal { Refusal }
 import ./replies
+import ./script { max_line_size, Script }
 import ./state { database }
-
-const max_line_size = 1_024
 
 pub const options: listener.Options = listener.Options {
   idle_timeout: 1h,  // An engineer may sit through a whole ramp without typing.
   request_read_timeout: 60s,
   shutdown_timeout: 4s,
+  memory_per_connection: 1 << 20,  // The replies to one script may take nearly this much.
 }
 
 pub fn handle_connection(edit connection: listener.Connection) {
+  var script = Script()
+  run_lines(edit script, edit connection) catch reason {
+    if reason is not :aborted { script.send_replies(edit connection) }
+    fail reason
+  }
+
+  script.send_replies(edit connection)
+}
+
+// Returns after a refusal that closes the connection.
+fn run_lines(edit script: Script, edit connection: listener.Connection) {
   loop {
-    connection.mark_idle()  // A shutdown doesn't wait for a connection that is between requests.
-    line = connection.read_line(max_line_size)
+    line = script.next_line(edit connection)
     if line.trim().is_empty() { continue }
 
     request = protocol.parse(line) catch bad_line {
-      connection.send("{replies.refusal(bad_line.name, bad_line.explanation)}\n")
+      script.add_reply(replies.refusal(bad_line.name, bad_line.explanation))
 
       // The client may be speaking another protocol, so its later lines mustn't run as commands.
       if bad_line is :unknown { return }
@@ -39,12 +49,12 @@ pub fn handle_connection(edit connection: listener.Connection) {
           Log.line("can't save a command: {failure}")
 
           // The client's later commands may depend on this one, so they aren't run.
-          return connection.send("{replies.not_saved(failure.had_no_effect())}\n")
+          return script.add_reply(replies.not_saved(failure.had_no_effect()))
         }
       }
     }
 
-    connection.send("{reply}\n")
+    script.add_reply(reply)
   }
 }
 

@@ -77,6 +77,20 @@ expect_reply 'SKIP 86400' 'OK state=quenched *quench=overheated *dumped=484.400 
 kill "$pid"
 wait "$pid"
 
+# A script of 16 KB runs to its end, though its sender hangs up on all its replies.
+start_server --speed 0 --data scripts
+{ yes FILL | head -n 3274; echo 'HELIUM 777.25'; } > script
+[ "$(wc -c < script)" = 16384 ] || fail "the script isn't 16 KB"
+cat script > "/dev/tcp/127.0.0.1/$PORT"
+for _ in $(seq 200); do
+  ask STATUS
+  [[ $reply == *helium=777.250* ]] && break
+  sleep 0.1
+done
+expect_reply STATUS 'OK *helium=777.250 *'
+kill "$pid"
+wait "$pid"
+
 # With few file descriptors, a newcomer is turned away, and those who are connected carry on.
 ulimit -n 128
 start_server --speed 0
