@@ -1101,3 +1101,32 @@ test "a shutdown answers the script that's running" {
     expect replies.bytes().utf8_lossy().lines().size == script.lines().size
   })
 }
+
+// ## A last line with no newline
+
+// Sends text on a new connection, closes the sending side, and returns all the replies.
+fn replies_to(text: Str) -> List<Text> {
+  socket = send_script(text)
+  Net.shutdown(socket)
+  read_to_end(socket).lines().map(line => line)
+}
+
+const unfinished: Str = "ERR unfinished the last line had no newline, so it wasn't run"
+
+test "a last line with no newline is refused after the earlier replies, and isn't run" {
+  with_server(() => {
+    rehearse(["HEATER ON", "SKIP 30", "RAMP 500"])
+    charged = "OK state=holding output=500.000 magnet=500.000 field=3.000000 heater=on switch=open helium=909.700 coil=4.700"
+    expect replies_to("SKIP 3000\nHEATER OFF") == [charged, unfinished]
+    expect_reply("STATUS", charged)
+  })
+}
+
+test "a remainder isn't refused if it's blank, or if the connection was closed before it" {
+  with_server(() => {
+    expect replies_to(each("FIELD 3", "FIELD 3\r")) == [unfinished]
+    expect replies_to("STATUS\n   ") == [send("ann", "STATUS")]
+    expect replies_to("STAUTS\nFIELD 3") == ["ERR unknown there's no such command"]
+    expect_reply("JOB", "OK job=none")
+  })
+}
