@@ -1130,3 +1130,21 @@ test "a remainder isn't refused if it's blank, or if the connection was closed b
     expect_reply("JOB", "OK job=none")
   })
 }
+
+// Most of these lines are still commands when they're cut short, but different ones.
+test "wherever a script is cut off, each line that it began gets a reply, and only whole ones run" {
+  text = "HELIUM 750\r\n \t\r\nSKIP\n ramp 250 0.25 \nSKIP 120\n\nHOLD\n"
+  sent = text[..each(0..=text.size)]
+  whole = sent[..(sent.find_last('\n') else -1) + 1]
+  with_server(() => {
+    replies = replies_to(sent)
+    status = send("ann", "STATUS")
+    expect replies.size == sent.lines().count(line => not line.is_blank())
+
+    start(["--listen", "127.0.0.1:8090", "--speed", "0", "--data", "other"])
+    whole_replies = replies_to(whole)
+    expect status == send("bob", "STATUS")
+    expect replies[..whole_replies.size] == whole_replies
+    expect replies[whole_replies.size..].all(reply => reply.starts_with("ERR "))
+  })
+}

@@ -19,6 +19,12 @@ pub fn Script.new() -> Script { Script {} }
 
 // Sends the replies so far before it waits, or if the script has reached its limit.
 pub fn Script.next_line(edit self, edit connection: Connection) -> List<u8> fails EndReason {
+  // It takes just one line from the client, and only if that has its newline.
+  claim if succeeds {
+    connection.consumed
+      == old connection.consumed + result + listener.line_ending(connection.had_crlf)
+  }
+
   if not @has_more(edit connection) { @send_replies(edit connection, may_go_on: true) }
   line = connection.read_line(max_line_size)
   @size += line.size + if connection.had_crlf { 2 } else { 1 }
@@ -31,6 +37,8 @@ pub fn Script.add_reply(edit self, reply: Str) { @replies.extend("{reply}\n") }
 // fails. With `may_go_on`, this then returns, and keeps the replies that are left.
 pub fn Script.send_replies(edit self, edit connection: Connection, may_go_on: Bool = false)
     fails EndReason {
+  claim connection.consumed == old connection.consumed
+
   var stuck_for = 0s
   while not @replies.is_empty() {
     (end, sent) = net.write_counted(connection.socket, @replies, write_pause)
@@ -48,6 +56,8 @@ pub fn Script.send_replies(edit self, edit connection: Connection, may_go_on: Bo
 
 // Whether the script is within its limit, and `read_line` would end without waiting.
 fn Script.has_more(self, edit connection: Connection) -> Bool fails EndReason {
+  claim connection.consumed == old connection.consumed
+
   if @size >= max_script_size { return false }
 
   // The longest line may be followed by a CR.

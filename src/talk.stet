@@ -19,6 +19,10 @@ pub const options: listener.Options = listener.Options {
 }
 
 pub fn handle_connection(edit connection: listener.Connection) {
+  // Only a whole line is run, since `RAMP 25` may be a torn `RAMP 250`.
+  claim before protocol.parse(line) { last Script.next_line returned line }
+  claim before respond(request) { last protocol.parse returned request }
+
   var script = Script()
   run_lines(edit script, edit connection) catch reason {
     if reason is not :aborted { script.send_replies(edit connection) }
