@@ -18,6 +18,7 @@
 12. HELIUM by itself never moves a current, the switch or the coil's temperature.
 13. Even while the disk is failing, no reply shows a current, a helium level or a record that a restart then contradicts, unless a later command or the passing of time changed it.
 14. A script of up to 16 KB that's sent at once leaves the magnet the same whether or not its sender reads the replies.
+15. A line with no newline never runs.
 
 ## Other rules
 - Simulated time moves once in each real second, by `--speed` seconds, so the first step of a ramp may come at any point in its first real second.
@@ -30,7 +31,8 @@
 - Repeating a heater command, HOLD, FILL or RESET succeeds and changes nothing. Reversing the heater starts the whole wait again.
 - Only the latest quench's record is kept. Its `at` is the real time at which it was simulated, even inside a SKIP.
 - A restart doesn't acknowledge a quench, refill the helium or cool the coil.
-- A blank line gets no reply, and a line that never ends isn't run. A client that's silent for an hour, or takes a minute over one line, is disconnected, and any ramp goes on.
+- A blank line gets no reply. A client that's silent for an hour, or takes a minute over one line, is disconnected with no reply, and any ramp goes on.
+- A last line with no newline gets `too_long`, and not `unfinished`, if it has over 1,025 bytes, which is the limit and a CR.
 - A script goes on after a refusal that leaves the connection open. A longer one than 16 KB is answered 16 KB at a time.
 - A client that reads none of its replies for a minute, once they have backed up, is disconnected.
 - Each connection is counted as 1 MB, for a script's replies, so a server with 256 MB is `full` at 128 clients.

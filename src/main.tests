@@ -1148,3 +1148,16 @@ test "wherever a script is cut off, each line that it began gets a reply, and on
     expect replies[whole_replies.size..].all(reply => reply.starts_with("ERR "))
   })
 }
+
+test "a line with no newline is still too long if it's well over the limit" {
+  with_server(() => {
+    expect replies_to("JOB".pad_end(1_024)) == [unfinished]
+    expect replies_to("JOB".pad_end(1_026)) == ["ERR too_long a line can have 1024 bytes at most"]
+  })
+}
+
+test "a web page's request gets no reply, not even for its unfinished body" {
+  with_server(() => {
+    expect replies_to("POST / HTTP/1.1\r\nHost: a\r\n\r\nQUENCH").is_empty()
+  })
+}

@@ -25,6 +25,12 @@ pub fn handle_connection(edit connection: listener.Connection) {
 
   var script = Script()
   run_lines(edit script, edit connection) catch reason {
+    if reason is :closed and not connection.buffered().trim().is_empty() {
+      script.add_reply(
+        replies.refusal("unfinished", "the last line had no newline, so it wasn't run")
+      )
+    }
+
     if reason is not :aborted { script.send_replies(edit connection) }
     fail reason
   }
