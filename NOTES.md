@@ -1,7 +1,7 @@
 # Notes
 
 ## Open questions
-- **Should HELIUM be able to leave a running ramp or job short?** Its ticket has it set any level, even during a rehearsal. But rules 3, 7 and 8 promise that a ramp or a job finishes, and the owner has settled that this takes the reserve of 500 L. So a level that would leave one to end with less gets `low_helium`, and the ramp or the job goes on. That holds even if the level is too high to cause a quench. To spring it anyway, send HOLD first. If HELIUM should stop the ramp itself, or let it run on and perhaps quench, the owner has to say which.
+None.
 
 ## Rules that must always hold
 1. The heater never turns on unless the supply's current matches the magnet's.
@@ -49,5 +49,8 @@
 - Two currents match only if they're equal, to the milliamp.
 - The magnet is the one in README.md, of 3 T and one polarity, and its numbers are invented.
 - The replies to requests that are sent together go out together, after the last is saved. So a slow disk delays them all, and a crash can leave many commands saved but unanswered.
-- The server starts even if its data may be missing. If the newest saved change is damaged, it logs that and goes back one change, which can lose a current that a poll showed. With no data, it logs a warning and starts a new magnet at 0 A, unless `DATA_THERE=1` is in its environment.
+- The server starts even if its data may be missing. With no data, it logs a warning and starts a new magnet at 0 A, unless `DATA_THERE=1` is in its environment.
+- On damaged data, the server exits with 4. Only a newest change that's cut short after a crash is dropped, with a line in the log, and that can lose a current that a poll showed.
+- The server has to be stopped before its data folder is moved or a backup is restored. Changes that are accepted in the moment after such a swap can be lost.
+- HELIUM is refused when it would leave a running ramp or job short. A trainer can send HOLD first.
 - Every ramp has to end with the reserve of 500 L, even one that runs the magnet down, so a magnet that's short of it needs FILL or QUENCH first.
