@@ -1027,6 +1027,17 @@ test "a script of 16 KB leaves the magnet the same whether or not its replies ar
   })
 }
 
+test "a script runs to its end if its sender resets the connection partway through" {
+  with_server(() => {
+    set_disk_fault(:slow(200ms))
+    socket = send_script(full_script([(:heater, 1), (:skip, 2)]))
+    wait(100ms)
+    net.reset(socket)
+    wait(10s)
+    expect reading(send("ann", "STATUS"), "helium") == "777.000"
+  })
+}
+
 test "the rest of a script runs if it arrives while the replies are stuck, and none is lost" {
   with_server(() => {
     socket = send_script("{"HELP\n".repeat(3_000)}HELIUM 7")

@@ -28,7 +28,19 @@ pub fn Script.next_line(edit self, edit connection: Connection) -> List<u8> fail
   if not @has_more(edit connection) { @send_replies(edit connection, may_go_on: true) }
   line = connection.read_line(max_line_size)
   @size += line.size + if connection.had_crlf { 2 } else { 1 }
+  @read_ahead(edit connection)
   line
+}
+
+// Takes in the rest of the script before it runs, since some systems drop unread input at a reset.
+// If the input has ended, the read that needs more of it will say so.
+fn Script.read_ahead(self, edit connection: Connection) {
+  claim connection.consumed == old connection.consumed
+
+  while 0 < connection.buffered_size() < max_script_size - @size
+      and Net.peek(connection.socket) is :has_input {
+    connection.fill_buffer() catch _ { return }
+  }
 }
 
 pub fn Script.add_reply(edit self, reply: Str) { @replies.extend("{reply}\n") }
