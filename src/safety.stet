@@ -1,5 +1,6 @@
-// NOTES.md's rules, as tests of a change from one supply to another. They judge any change,
-// whatever made it, so they call none of Supply's methods, except to replay a job for judging.
+// Rules 1 to 7 of NOTES.md, as far as they can be told from a change of one supply to another.
+// AGENTS.md says where the rest are kept. These judge any change, whatever made it, so they call
+// none of Supply's methods, except to replay a job for judging.
 import ./cryostat
 import ./ramps
 import ./supply { has_kept_to_quote, helium_for, Supply }
@@ -102,7 +103,7 @@ pub fn acknowledges_only_on_purpose(before: Supply, after: Supply) -> Bool {
     == (before.output, before.switch, before.ramp, before.helium, before.coil)
 }
 
-// **Rule 8.** One change can take a job through several steps, and its two ends don't show whether
+// **Rule 7.** One change can take a job through several steps, and its two ends don't show whether
 // the heater came on at a match, or how fast the currents moved. So this replays the job's seconds,
 // and holds each of them, and each command that the job gives, to all of the rules above.
 //
