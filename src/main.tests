@@ -3,24 +3,20 @@ import net
 import tasks
 import time
 import server/scenarios {
-  checkpoint, close, kill, main_host, move_clock, power_loss, send_sigterm, set_disk_fault, start,
-  wait, write_bytes, write_bytes_until,
+  checkpoint, close, kill, move_clock, send_sigterm, set_disk_fault, start, wait, write_bytes,
+  write_bytes_until,
 }
-import ./units { Amps }
+import /src/units { Amps }
+import ./scenes/helpers {
+  Disk, expect_refusal, expect_reply, poll_amps, polls, read_to_end, reading, rehearse, replies_to,
+  restart_after, send, send_script, set_disk, Stop, switch_to_folder, with_server, with_server_at,
+}
 
 with scenarios
 
-fn with_server_at(speed: Int, scenario: fn()) {
-  scenarios.run(main, settings: ["--listen", "127.0.0.1:8090", "--speed", "{speed}"], scenario)
-}
-
-// Here time only passes by SKIP, so every reading is exact.
-fn with_server(scenario: fn()) { with_server_at(0, scenario) }
-
-// Sends a request on the named connection, which stays open. Returns the reply, which is empty if
-// there wasn't one.
-fn send(connection: Str, request: Str) -> Text {
-  write_bytes(connection, "{request}\n", 10s).bytes().utf8_lossy().trim_end()
+// Only this file can name `main`, so every scene starts it through here.
+pub fn run_main(arguments: [Text], scenario: fn()) {
+  scenarios.run(main, settings: arguments, scenario)
 }
 
 test "a new supply has no current" {
@@ -173,31 +169,6 @@ test "a shutdown doesn't wait for an idle client" {
 
 // ## Restarts
 
-fn rehearse(requests: [Str]) {
-  for request in requests { expect send("setup", request).starts_with("OK ") }
-}
-
-// Returns the value of one of a reply's `name=value` words.
-fn reading(reply: Str, name: Str) -> Text? {
-  word = try reply.words().first_where(word => word.starts_with("{name}="))
-  word.trim_prefix("{name}=")
-}
-
-type Stop = shutdown | crash | power_failure
-
-fn stop_by(stop: Stop) {
-  match stop {
-    :shutdown => send_sigterm()
-    :crash => kill()
-    :power_failure => power_loss()
-  }
-}
-
-fn restart_after(stop: Stop) {
-  stop_by(stop)
-  start([])
-}
-
 test "the magnet's current survives a restart, and the heater needs a match again" {
   with_server(() => {
     rehearse(["HEATER ON", "SKIP 30", "RAMP 321.123", "SKIP 3000", "HEATER OFF", "SKIP 60"])
@@ -318,19 +289,14 @@ test "the server doesn't start if it can't save its restart" {
 test "each data folder remembers its own magnet" {
   with_server(() => {
     rehearse(["HEATER ON", "SKIP 30", "RAMP 100", "SKIP 200"])
-    start(["--listen", "127.0.0.1:8090", "--speed", "0", "--data", "other"])
+    switch_to_folder("other")
     expect reading(send("ann", "STATUS"), "magnet") == "0.000"
-    start(["--listen", "127.0.0.1:8090", "--speed", "0", "--data", "data"])
+    switch_to_folder("data")
     expect reading(send("bob", "STATUS"), "magnet") == "100.000"
   })
 }
 
 // ## Time that passes by itself
-
-fn poll_amps(name: Str) -> Amps {
-  value = reading(send("poller", "STATUS"), name) else panic("the poll has no {name}")
-  Amps.read(value) else panic("{value} isn't a current")
-}
 
 test "a ramp runs at the chosen speed, with nobody connected" {
   speed = each(1, 10)
@@ -477,18 +443,6 @@ test "a shutdown in the middle of a running ramp is clean" {
 
 // ## Jobs
 
-fn expect_reply(request: Str, reply: Str) { expect send("ann", request) == reply }
-
-fn expect_refusal(requests: [Str], name: Str) {
-  for request in requests { expect send("ann", request).starts_with("ERR {name} ") }
-}
-
-// The next request on each of these connections opens it again.
-fn crash_and_hang_up() {
-  restart_after(:crash)
-  for connection in ["ann", "setup"] { close(connection) }
-}
-
 test "an engineer changes the field, and comes back to see how each job went" {
   with_server(() => {
     expect_reply("JOB", "OK job=none")
@@ -562,7 +516,8 @@ test "an engineer changes the field, and comes back to see how each job went" {
       "OK current=500.000 seconds=6090 helium_needed=93.250 steps=match:500,warm:30,ramp:2500,cool:60,park:3000",
     )
     rehearse(["SKIP 630"])
-    crash_and_hang_up()
+    restart_after(:crash)
+    for connection in ["ann", "setup"] { close(connection) }
     expect_reply("JOB", "OK job=restarted from=1.350000 goal=3.000000 step=ramp")
     expect_reply(
       "SKIP 6000",
@@ -583,8 +538,8 @@ test "an engineer changes the field, and comes back to see how each job went" {
     expect_reply("JOB", record)
     rehearse(["RESET", "HOLD"])
     expect_reply("JOB", record)
-    crash_and_hang_up()
-    expect_reply("JOB", record)
+    restart_after(:crash)
+    expect_reply("JOB", record, "bob")
   })
 }
 
@@ -673,7 +628,8 @@ test "an instructor sets the helium, and the magnet goes by the new level" {
     low = "OK state=holding output=0.000 magnet=250.000 field=1.500000 heater=off switch=closed helium=450.000 coil=4.200"
     expect_reply("helium 450", low)
     expect_refusal(["FIELD 0", "RAMP 250"], "low_helium")
-    crash_and_hang_up()
+    restart_after(:crash)
+    for connection in ["ann", "setup"] { close(connection) }
     expect_reply("STATUS", low)
     expect_reply("JOB", "OK job=done from=0.000000 goal=1.500000")
 
@@ -767,23 +723,9 @@ test "a magnet that's left in too little helium quenches by the clock, with nobo
 
 // ## A disk that stays broken
 
-// The next change reaches the disk though its sync fails, and the store can't take it back.
-fn break_disk() {
-  main_host().edit_disk(disk => disk.false_sync_failures = 1)
-  set_disk_fault(:error)
-}
-
-fn restart_on_a_sound_disk(stop: Stop) {
-  stop_by(stop)
-  set_disk_fault(:ok)
-  start([])
-}
-
-const polls: [Str] = ["STATUS", "RECORD", "JOB", "PLAN 100", "PLAN FIELD 0"]
-
 fn quench_on_a_broken_disk() {
   rehearse(["FIELD 3", "SKIP 6090"])
-  break_disk()
+  set_disk(:broken)
   expect send("presser", "QUENCH").starts_with("ERR unconfirmed ")
 }
 
@@ -795,7 +737,7 @@ test "while a quench may or may not have been saved, polls say so, and HELP stil
     expect_refusal(polls, "in_doubt")
     expect send("ann", "HELP").starts_with("OK STATUS, ")
 
-    restart_on_a_sound_disk(each(Stop.all))
+    restart_after(each(Stop.all))
     expect send("bob", "STATUS").starts_with("OK ")
   })
 }
@@ -838,7 +780,7 @@ test "a second that may or may not have been saved puts polls in doubt too" {
   with_server_at(100, () => {
     rehearse(["FIELD 3", "SKIP 6090", "FIELD 0", "SKIP 4800"])
     expect reading(send("ann", "STATUS"), "step") == "ramp"
-    break_disk()
+    set_disk(:broken)
     wait(5s)
     expect_refusal(polls, "in_doubt")
 
@@ -861,19 +803,7 @@ table Order | line: Str {
   status    | "STATUS"
 }
 
-type Disk = sound | full | broken
 type Round { disk: Disk, together: [Order; 2], waits: Bool }
-
-fn set_disk(disk: Disk) {
-  main_host().edit_disk(it => it.false_sync_failures = if disk is :broken { 1 } else { 0 })
-  fault: scenarios.DiskFault = match disk {
-    :sound => :ok
-    :full => :full
-    :broken => :error
-  }
-
-  set_disk_fault(fault, optional: true)
-}
 
 // What a restart has to keep, as a new client is shown it, or none if a poll is in doubt.
 fn lasting_readings(client: Str) -> List<Text?>? {
@@ -891,7 +821,7 @@ fn expect_a_restart_to_agree_after(rounds: [Round]) {
     began = Clock.now()
     rehearse(["HEATER ON", "SKIP 30", "RAMP 100", "SKIP 180"])
     for number, round in rounds {
-      set_disk(round.disk)
+      set_disk(round.disk, optional: true)
       _ = tasks.map_index(2, i => send("client {number}.{i}", round.together[i].line))
       if round.waits { wait(5s) }
     }
@@ -899,9 +829,7 @@ fn expect_a_restart_to_agree_after(rounds: [Round]) {
     // The polls and the power failure all come between two of the clock's seconds.
     wait((Clock.now() - began).round_down(1s) + 1.2s - (Clock.now() - began))
     shown = lasting_readings("ann")
-    power_loss()
-    set_disk(:sound)
-    start([])
+    restart_after(:power_failure)
     if shown is not none {
       expect lasting_readings("bob") == shown
     } else {
@@ -927,23 +855,6 @@ test "however the disk fails and mends, a restart agrees with the last polls" (r
 }
 
 // ## Scripts
-
-// Sends text at once on a new connection, and reads nothing.
-fn send_script(text: Str) -> net.Conn {
-  socket = net.connect("127.0.0.1", 8090)
-  socket.add(text)
-  socket
-}
-
-fn read_to_end(socket: net.Conn, pause: Duration = 0s) -> Text {
-  var received = List<u8>()
-  while socket.next() is some(bytes) {
-    received.extend(bytes)
-    wait(pause)
-  }
-
-  received.utf8_lossy()
-}
 
 test "a long script is run to its end, even if its sender hangs up at once" {
   with_server(() => {
@@ -997,7 +908,7 @@ fn full_script(runs: [(ScriptLine, Repeats)]) -> Text {
 
 // Sends the script to a new magnet, reads every reply, and returns the polls that follow.
 fn polls_after_reading_the_replies(text: Str) -> List<Text> {
-  start(["--listen", "127.0.0.1:8090", "--speed", "0", "--data", "other"])
+  switch_to_folder("other")
   replies = write_bytes_until("reader", text, 1m, reply => reply.contains("helium=777.000"))
   expect replies.bytes().utf8_lossy().lines().size == text.lines().count(it => not it.is_blank())
   polls.map(poll => send("reader", poll))
@@ -1115,13 +1026,6 @@ test "a shutdown answers the script that's running" {
 
 // ## A last line with no newline
 
-// Sends text on a new connection, closes the sending side, and returns all the replies.
-fn replies_to(text: Str) -> List<Text> {
-  socket = send_script(text)
-  Net.shutdown(socket)
-  read_to_end(socket).lines().map(line => line)
-}
-
 const unfinished: Str = "ERR unfinished the last line had no newline, so it wasn't run"
 
 test "a last line with no newline is refused after the earlier replies, and isn't run" {
@@ -1152,7 +1056,7 @@ test "wherever a script is cut off, each line that it began gets a reply, and on
     status = send("ann", "STATUS")
     expect replies.size == sent.lines().count(line => not line.is_blank())
 
-    start(["--listen", "127.0.0.1:8090", "--speed", "0", "--data", "other"])
+    switch_to_folder("other")
     whole_replies = replies_to(whole)
     expect status == send("bob", "STATUS")
     expect replies[..whole_replies.size] == whole_replies
