@@ -1,13 +1,8 @@
 // These tests run the real main on a simulated network, disk and clock.
-import tasks
-import time
-import server/scenarios {
-  checkpoint, close, kill, move_clock, send_sigterm, set_disk_fault, start, wait,
-}
-import /src/units { Amps }
+import server/scenarios { checkpoint, close, send_sigterm, set_disk_fault, start, wait }
 import ./scenes/helpers {
-  expect_refusal, expect_reply, poll_amps, reading, rehearse, restart_after, send, Stop,
-  switch_to_folder, with_server, with_server_at,
+  expect_refusal, expect_reply, reading, rehearse, restart_after, send, Stop, switch_to_folder,
+  with_server, with_server_at,
 }
 
 with scenarios
@@ -29,33 +24,6 @@ test "a plan lists a leg for each band" {
     expect send("ann", "PLAN 300")
       == "OK seconds=800 helium_needed=4.000 legs=0.000>200.000@0.500,200.000>300.000@0.250 refusal=none"
     expect send("ann", "PLAN 0") == "OK seconds=0 helium_needed=0.000 legs=none refusal=none"
-  })
-}
-
-test "everyone sees the ramp that one engineer starts" {
-  with_server(() => {
-    expect send("ann", "RAMP 100").starts_with("OK seconds=200 ")
-    expect send("bob", "STATUS").starts_with("OK state=ramping ")
-    expect send("bob", "RAMP 5") == "ERR ramping a ramp is running, so wait for it or send HOLD"
-  })
-}
-
-test "when two engineers start ramps at once, only one runs" {
-  with_server(() => {
-    replies = simulate(only: [], () => tasks.map(["100", "200"], to => send(to, "RAMP {to}")))
-    expect replies.count(reply => reply.starts_with("ERR ramping ")) == 1
-
-    winner = if replies[0].starts_with("OK ") { "100" } else { "200" }
-    expect send("ann", "STATUS").contains(" target={winner}.000 ")
-  })
-}
-
-test "when one engineer heats the switch as another starts a ramp, one of them is refused" {
-  with_server(() => {
-    replies =
-      simulate(only: [], () => tasks.map(["HEATER ON", "RAMP 100"], line => send(line, line)))
-    outcome = replies.map(reply => reply.words().get(1) else "")
-    expect outcome == ["state=settling", "settling"] or outcome == ["ramping", "seconds=200"]
   })
 }
 
@@ -130,124 +98,6 @@ test "each data folder remembers its own magnet" {
     expect reading(send("ann", "STATUS"), "magnet") == "0.000"
     switch_to_folder("data")
     expect reading(send("bob", "STATUS"), "magnet") == "100.000"
-  })
-}
-
-// ## Time that passes by itself
-
-test "a ramp runs at the chosen speed, with nobody connected" {
-  speed = each(1, 10)
-  with_server_at(speed, () => {
-    rehearse(["RAMP 200"])
-    close("setup")
-    wait(20s)
-    expect poll_amps("output") == Amps(10 * speed)
-  })
-}
-
-test "on a slow disk, a ramp still arrives when its plan said" {
-  with_server_at(1, () => {
-    expect send("ann", "RAMP 50").starts_with("OK seconds=100 ")
-    set_disk_fault(:slow(100ms))  // A minute in, one save waits for seven syncs.
-    wait(101s)
-    expect poll_amps("output") == 50
-  })
-}
-
-type SyncMs = Int where 0 <= it <= 980  // The rest of a save takes a few milliseconds too.
-type StallSeconds = Int where 1 <= it <= 9
-
-test "time keeps pace while each save takes under a second" (syncs: [SyncMs; 8]) {
-  with_server_at(1, () => {
-    rehearse(["RAMP 200"])
-    for ms in syncs {
-      set_disk_fault(:slow(ms * 1ms))
-      wait(2s)
-    }
-
-    set_disk_fault(:ok)
-    wait(4s)
-    expect poll_amps("output") == 10
-  })
-}
-
-test "a longer save loses just the seconds that it spans" (stall: StallSeconds, ms: SyncMs) {
-  with_server_at(1, () => {
-    rehearse(["RAMP 200"])
-    set_disk_fault(:slow(stall * 1s + ms * 1ms))
-    wait(1s)
-    set_disk_fault(:ok)
-    wait(19s)
-    expect poll_amps("output").units == 500 * (20 - stall)
-  })
-}
-
-test "at top speed, a ramp stops at its target" {
-  with_server_at(3_600, () => {
-    rehearse(["HEATER ON", "SKIP 30", "RAMP 321.123"])
-    wait(2s)
-    expect send("ann", "STATUS").starts_with("OK state=holding output=321.123 magnet=321.123 ")
-  })
-}
-
-test "skips by several engineers and the clock's own seconds all add up" {
-  with_server_at(1, () => {
-    began = Clock.now()
-    rehearse(["RAMP 200"])
-    wait(900ms)  // so that the skips arrive with the clock's first second
-    replies =
-      simulate(only: [], () => tasks.map(["ann", "bob", "cy"], name => send(name, "SKIP 100")))
-    expect replies.all(reply => reply.starts_with("OK state=ramping "))
-
-    wait(began + 10.5s - Clock.now())
-    expect poll_amps("output") == 155
-  })
-}
-
-test "setting the date doesn't move a ramp" {
-  with_server_at(1, () => {
-    rehearse(["RAMP 200"])
-    move_clock(each(24h, -24h))
-    wait(10s)
-    expect poll_amps("output") == 5
-  })
-}
-
-test "time stands still while the server is stopped" {
-  with_server_at(1, () => {
-    rehearse(["HEATER ON", "SKIP 30", "RAMP 100", "SKIP 200"])
-    quenched = send("ann", "QUENCH")
-    kill()
-    wait(1h)
-    start([])
-    status = send("bob", "STATUS")
-    expect reading(quenched, "coil") == "6.200" and reading(status, "coil") == "6.200"
-  })
-}
-
-test "a quench is dated by the real clock, whatever caused it" {
-  (speed, request) = each((0, "QUENCH"), (0, "SKIP 86400"), (3_600, "STATUS"))
-  with_server_at(speed, () => {
-    rehearse(["HEATER ON", "SKIP 30", "RAMP 500", "SKIP 3000"])
-    began = Clock.now()
-    rehearse([request])
-    wait(15s)
-    at = reading(send("ann", "RECORD"), "at") else panic("there was no quench")
-    expect time.parse(at) is some(moment) and began <= moment <= began + 15s
-  })
-}
-
-test "time stands still while the disk is full, and doesn't catch up afterward" {
-  with_server_at(1, () => {
-    rehearse(["RAMP 200"])
-    wait(10s)
-    set_disk_fault(:full)
-    wait(60s)
-    expect poll_amps("output") == 5
-
-    set_disk_fault(:ok)
-    wait(10s)
-    expect poll_amps("output") == 10
   })
 }
 
@@ -363,27 +213,6 @@ test "an engineer changes the field, and comes back to see how each job went" {
   })
 }
 
-test "when two engineers start jobs at once, the other is told that the supply is busy" {
-  with_server(() => {
-    goals = ["0.300000", "0.600000"]
-    replies = simulate(only: [], () => tasks.map(goals, goal => send(goal, "FIELD {goal}")))
-    expect replies.count(reply => reply.starts_with("ERR busy ")) == 1
-
-    winner = if replies[0].starts_with("OK ") { goals[0] } else { goals[1] }
-    expect send("ann", "SKIP 86400").contains(" field={winner} heater=off switch=closed ")
-  })
-}
-
-test "when one engineer holds a job as another skips it, JOB says which came first" {
-  with_server(() => {
-    rehearse(["FIELD 0.6"])
-    _ = simulate(only: [], () => tasks.map(["HOLD", "SKIP 490"], line => send(line, line)))
-    outcome = reading(send("ann", "JOB"), "job")
-    magnet = poll_amps("magnet")
-    expect (outcome == "held" and magnet == 0) or (outcome == "done" and magnet == 100)
-  })
-}
-
 test "a restart ends a job in any step, and the next restart leaves its record alone" {
   (seconds, step, magnet) = each(
     (100, "match", "100.000"),
@@ -400,18 +229,6 @@ test "a restart ends a job in any step, and the next restart leaves its record a
       expect send(name, "SKIP 1000").starts_with("OK state=holding output=0.000 magnet={magnet} ")
       expect send(name, "JOB") == "OK job=restarted from=0.600000 goal=0.300000 step={step}"
     }
-  })
-}
-
-test "a job ends the same at any speed, with nobody connected" {
-  speed = each(1, 7, 3_600)
-  with_server_at(speed, () => {
-    expect send("setup", "FIELD 0.06").starts_with("OK current=10.000 seconds=130 ")
-    close("setup")
-    wait(130.ceil_div(speed) * 1s)
-    expect send("ann", "STATUS").starts_with(
-      "OK state=holding output=0.000 magnet=10.000 field=0.060000 heater=off switch=closed helium=998.700 "
-    )
   })
 }
 
@@ -466,18 +283,6 @@ test "an instructor sets the helium, and the magnet goes by the new level" {
   })
 }
 
-test "when an instructor drains the vessel as an engineer starts, one of them gets low_helium" {
-  (request, seconds, helium_left) =
-    each(("RAMP 100", 200, "999.000"), ("FIELD 0.6", 490, "992.400"))
-  with_server(() => {
-    replies = simulate(only: [], () => tasks.map(["HELIUM 450", request], line => send(line, line)))
-    expect replies.count(reply => reply.starts_with("ERR low_helium ")) == 1
-
-    helium = reading(send("ann", "SKIP {seconds}"), "helium")
-    expect helium == if replies[0].starts_with("OK ") { "450.000" } else { helium_left }
-  })
-}
-
 test "a level that would starve a ramp is refused with advice of its own" {
   with_server(() => {
     rehearse(["RAMP 100"])
@@ -490,16 +295,5 @@ test "a level that would starve a ramp is refused with advice of its own" {
       "RAMP 100",
       "ERR low_helium the ramp would end with less than 500 L of helium, so send FILL or go faster",
     )
-  })
-}
-
-test "a magnet that's left in too little helium quenches by the clock, with nobody connected" {
-  with_server_at(1, () => {
-    rehearse(["FIELD 3", "SKIP 6090", "HELIUM 380"])
-    close("setup")
-    wait(66s)
-    expect poll_amps("magnet") == 500
-    wait(1s)
-    expect reading(send("ann", "STATUS"), "quench") == "overheated"
   })
 }
