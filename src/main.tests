@@ -1,8 +1,7 @@
-// These tests run the real main on a simulated network, disk and clock.
-import server/scenarios { checkpoint, close, send_sigterm, set_disk_fault, start, wait }
+// Scenes about starting and stopping. The rest are in scenes/, with a file for each subject.
+import server/scenarios { checkpoint, send_sigterm, set_disk_fault, start, wait }
 import ./scenes/helpers {
-  expect_refusal, expect_reply, reading, rehearse, restart_after, send, Stop, switch_to_folder,
-  with_server, with_server_at,
+  reading, rehearse, restart_after, send, Stop, switch_to_folder, with_server, with_server_at,
 }
 
 with scenarios
@@ -12,18 +11,30 @@ pub fn run_main(arguments: [Text], scenario: fn()) {
   scenarios.run(main, settings: arguments, scenario)
 }
 
-test "a new supply has no current" {
+// ## Starting and stopping
+
+test "the server doesn't start if it can't save its restart" {
   with_server(() => {
-    expect send("ann", "STATUS")
-      == "OK state=holding output=0.000 magnet=0.000 field=0.000000 heater=off switch=closed helium=1000.000 coil=4.200"
+    rehearse(["HEATER ON", "SKIP 30", "RAMP 300", "SKIP 100"])
+    send_sigterm()
+    since = checkpoint()
+    set_disk_fault(:error)
+    start([])
+    expect since.exit_codes() == [1]
+
+    set_disk_fault(:ok)
+    start([])
+    expect send("ann", "STATUS").starts_with("OK state=holding output=0.000 magnet=50.000 ")
   })
 }
 
-test "a plan lists a leg for each band" {
+test "each data folder remembers its own magnet" {
   with_server(() => {
-    expect send("ann", "PLAN 300")
-      == "OK seconds=800 helium_needed=4.000 legs=0.000>200.000@0.500,200.000>300.000@0.250 refusal=none"
-    expect send("ann", "PLAN 0") == "OK seconds=0 helium_needed=0.000 legs=none refusal=none"
+    rehearse(["HEATER ON", "SKIP 30", "RAMP 100", "SKIP 200"])
+    switch_to_folder("other")
+    expect reading(send("ann", "STATUS"), "magnet") == "0.000"
+    switch_to_folder("data")
+    expect reading(send("bob", "STATUS"), "magnet") == "100.000"
   })
 }
 
@@ -34,6 +45,16 @@ test "a shutdown doesn't wait for an idle client" {
     send_sigterm()
     expect since.exit_codes() == [0]
     expect checkpoint().at - since.at < 1000
+  })
+}
+
+test "a shutdown in the middle of a running ramp is clean" {
+  with_server_at(1, () => {
+    rehearse(["RAMP 200"])
+    wait(3s)
+    since = checkpoint()
+    send_sigterm()
+    expect since.exit_codes() == [0]
   })
 }
 
@@ -76,143 +97,6 @@ test "a restart doesn't acknowledge a quench, refill the helium or cool the coil
   })
 }
 
-test "the server doesn't start if it can't save its restart" {
-  with_server(() => {
-    rehearse(["HEATER ON", "SKIP 30", "RAMP 300", "SKIP 100"])
-    send_sigterm()
-    since = checkpoint()
-    set_disk_fault(:error)
-    start([])
-    expect since.exit_codes() == [1]
-
-    set_disk_fault(:ok)
-    start([])
-    expect send("ann", "STATUS").starts_with("OK state=holding output=0.000 magnet=50.000 ")
-  })
-}
-
-test "each data folder remembers its own magnet" {
-  with_server(() => {
-    rehearse(["HEATER ON", "SKIP 30", "RAMP 100", "SKIP 200"])
-    switch_to_folder("other")
-    expect reading(send("ann", "STATUS"), "magnet") == "0.000"
-    switch_to_folder("data")
-    expect reading(send("bob", "STATUS"), "magnet") == "100.000"
-  })
-}
-
-test "a shutdown in the middle of a running ramp is clean" {
-  with_server_at(1, () => {
-    rehearse(["RAMP 200"])
-    wait(3s)
-    since = checkpoint()
-    send_sigterm()
-    expect since.exit_codes() == [0]
-  })
-}
-
-// ## Jobs
-
-test "an engineer changes the field, and comes back to see how each job went" {
-  with_server(() => {
-    expect_reply("JOB", "OK job=none")
-    expect_refusal(["FIELD 3.000001", "FIELD -1", "FIELD 1.0000001", "PLAN FIELD x"], "bad_field")
-    expect_refusal(["FIELD 1 0"], "bad_rate")
-    expect_refusal(["FIELD", "PLAN FIELD"], "usage")
-
-    // One SKIP spans a whole job.
-    expect_reply(
-      "FIELD 3",
-      "OK current=500.000 seconds=6090 helium_needed=105.600 steps=warm:30,ramp:3000,cool:60,park:3000",
-    )
-    expect_reply(
-      "SKIP 6090",
-      "OK state=holding output=0.000 magnet=500.000 field=3.000000 heater=off switch=closed helium=894.400 coil=4.200",
-    )
-    expect_reply("JOB", "OK job=done from=0.000000 goal=3.000000")
-
-    // A job with every step keeps the controls to itself.
-    expect_reply(
-      "FIELD 1.5",
-      "OK current=250.000 seconds=6090 helium_needed=90.750 steps=match:3000,warm:30,ramp:2400,cool:60,park:600",
-    )
-    warming = "OK state=settling output=500.000 magnet=500.000 field=3.000000 heater=on switch=warming helium=879.400 coil=4.200 remaining=30 step=warm goal=1.500000 job_remaining=3090"
-    expect_reply("SKIP 3000", warming)
-    expect_refusal(["HEATER OFF", "RAMP 0", "FIELD 1"], "busy")
-    expect send("ann", "PLAN 0").ends_with(" refusal=busy")
-    expect_reply("HEATER ON", warming)
-    expect_reply(
-      "SKIP 3089",
-      "OK state=ramping output=0.500 magnet=250.000 field=1.500000 heater=off switch=closed helium=803.655 coil=4.200 target=0.000 remaining=1 progress=99% step=park goal=1.500000 job_remaining=1",
-    )
-    expect_reply(
-      "SKIP 1",
-      "OK state=holding output=0.000 magnet=250.000 field=1.500000 heater=off switch=closed helium=803.650 coil=4.200",
-    )
-
-    // A job with no steps is done at once.
-    expect_reply("FIELD 1.5", "OK current=250.000 seconds=0 helium_needed=0.000 steps=none")
-    expect_reply("JOB", "OK job=done from=1.500000 goal=1.500000")
-
-    // There's helium for this one's first four steps, but not for the last.
-    rehearse(["FILL"])
-    expect_reply(
-      "PLAN FIELD 1.995 0.005",
-      "OK current=332.500 seconds=18120 helium_needed=503.400 steps=match:600,warm:30,ramp:16500,cool:60,park:930 refusal=low_helium",
-    )
-    expect_refusal(["FIELD 1.995 0.005"], "low_helium")
-    expect_reply("JOB", "OK job=done from=1.500000 goal=1.500000")
-
-    // HOLD ends a job, and the next one starts from the open switch.
-    expect_reply(
-      "FIELD 0.6",
-      "OK current=100.000 seconds=1290 helium_needed=16.750 steps=match:600,warm:30,ramp:400,cool:60,park:200",
-    )
-    rehearse(["SKIP 730"])
-    expect_reply(
-      "HOLD",
-      "OK state=holding output=225.000 magnet=225.000 field=1.350000 heater=on switch=open helium=993.550 coil=4.556",
-    )
-    expect_reply("JOB", "OK job=held from=1.500000 goal=0.600000 step=ramp")
-    expect_reply(
-      "FIELD 1.35",
-      "OK current=225.000 seconds=560 helium_needed=2.800 steps=cool:60,park:500",
-    )
-    rehearse(["SKIP 560"])
-
-    // A restart ends one.
-    expect_reply(
-      "FIELD 3",
-      "OK current=500.000 seconds=6090 helium_needed=93.250 steps=match:500,warm:30,ramp:2500,cool:60,park:3000",
-    )
-    rehearse(["SKIP 630"])
-    restart_after(:crash)
-    for connection in ["ann", "setup"] { close(connection) }
-    expect_reply("JOB", "OK job=restarted from=1.350000 goal=3.000000 step=ramp")
-    expect_reply(
-      "SKIP 6000",
-      "OK state=holding output=0.000 magnet=250.000 field=1.500000 heater=off switch=closed helium=984.800 coil=4.200",
-    )
-
-    // So does a quench.
-    expect_reply(
-      "FIELD 0",
-      "OK current=0.000 seconds=1290 helium_needed=21.450 steps=match:600,warm:30,ramp:600,cool:60",
-    )
-    rehearse(["SKIP 10"])
-    quenched = send("ann", "QUENCH")
-    expect quenched.starts_with("OK state=quenched ") and quenched.ends_with(" peak=16.700")
-    expect reading(quenched, "dumped") == "250.000" and reading(quenched, "step") is none
-    expect_refusal(["FIELD 1"], "quenched")
-    record = "OK job=quenched from=1.500000 goal=0.000000 step=match"
-    expect_reply("JOB", record)
-    rehearse(["RESET", "HOLD"])
-    expect_reply("JOB", record)
-    restart_after(:crash)
-    expect_reply("JOB", record, "bob")
-  })
-}
-
 test "a restart ends a job in any step, and the next restart leaves its record alone" {
   (seconds, step, magnet) = each(
     (100, "match", "100.000"),
@@ -229,71 +113,5 @@ test "a restart ends a job in any step, and the next restart leaves its record a
       expect send(name, "SKIP 1000").starts_with("OK state=holding output=0.000 magnet={magnet} ")
       expect send(name, "JOB") == "OK job=restarted from=0.600000 goal=0.300000 step={step}"
     }
-  })
-}
-
-// ## Drills
-
-test "an instructor sets the helium, and the magnet goes by the new level" {
-  with_server(() => {
-    expect_refusal(["HELIUM 1000.001", "HELIUM -1", "HELIUM 450.0001", "HELIUM full"], "bad_level")
-    expect_refusal(["HELIUM", "HELIUM 1 2"], "usage")
-    expect reading(send("ann", "STATUS"), "helium") == "1000.000"
-
-    // A low level stops ramps and jobs from starting, and survives a crash.
-    rehearse(["FIELD 1.5", "SKIP 1290"])
-    low = "OK state=holding output=0.000 magnet=250.000 field=1.500000 heater=off switch=closed helium=450.000 coil=4.200"
-    expect_reply("helium 450", low)
-    expect_refusal(["FIELD 0", "RAMP 250"], "low_helium")
-    restart_after(:crash)
-    for connection in ["ann", "setup"] { close(connection) }
-    expect_reply("STATUS", low)
-    expect_reply("JOB", "OK job=done from=0.000000 goal=1.500000")
-
-    // A millilitre decides whether a job can start.
-    rehearse(["HELIUM 521.449"])
-    expect_reply(
-      "PLAN FIELD 0",
-      "OK current=0.000 seconds=1290 helium_needed=21.450 steps=match:600,warm:30,ramp:600,cool:60 refusal=low_helium",
-    )
-    rehearse(["HELIUM 521.45", "FIELD 0"])
-    run_down = "OK state=holding output=0.000 magnet=0.000 field=0.000000 heater=off switch=closed"
-    expect_reply("SKIP 1290", "{run_down} helium=500.000 coil=4.455")
-    expect_reply("HELIUM 1000", "{run_down} helium=1000.000 coil=4.455")
-    expect_reply("FILL", "{run_down} helium=1000.000 coil=4.455")
-
-    // A coil that's out of the liquid warms until it quenches.
-    rehearse(["FIELD 3", "SKIP 6090"])
-    bare = "OK state=holding output=0.000 magnet=500.000 field=3.000000 heater=off switch=closed helium=380.000"
-    expect_reply("HELIUM 380", "{bare} coil=4.200")
-    expect_reply("SKIP 66", "{bare} coil=5.193")
-    quenched = send("ann", "SKIP 1")
-    at = reading(quenched, "at") else panic("there was no quench")
-    dumped = "OK state=quenched output=0.000 magnet=0.000 field=0.000000 heater=off switch=closed"
-    record =
-      "quench=overheated at={at} dumped=500.000 energy=5000.000 helium_lost=380.000 peak=54.200"
-    expect quenched == "{dumped} helium=0.000 coil=54.200 {record}"
-
-    // More helium doesn't acknowledge the quench, or cool the coil at once.
-    expect_reply("HELIUM 600", "{dumped} helium=600.000 coil=54.200 {record}")
-    rehearse(["RESET", "HELIUM 0"])
-    expect_reply("SKIP 3000", "{run_down} helium=0.000 coil=44.200")
-    rehearse(["HELIUM 1000"])
-    expect_refusal(["FIELD 1"], "coil_warm")
-  })
-}
-
-test "a level that would starve a ramp is refused with advice of its own" {
-  with_server(() => {
-    rehearse(["RAMP 100"])
-    expect_reply(
-      "HELIUM 450",
-      "ERR low_helium the ramp or job would end with less than 500 L, so wait for it or send HOLD",
-    )
-    rehearse(["HOLD", "HELIUM 450"])
-    expect_reply(
-      "RAMP 100",
-      "ERR low_helium the ramp would end with less than 500 L of helium, so send FILL or go faster",
-    )
   })
 }
