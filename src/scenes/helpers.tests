@@ -21,7 +21,7 @@ pub fn switch_to_folder(folder: Str) { start(arguments(0) + ["--data", folder]) 
 pub type Stop = shutdown | crash | power_failure
 
 // The server stops on the disk as it is, and starts on a sound one. Connections don't survive, so
-// use new names afterward.
+// afterward use a new name, or close the old one first.
 pub fn restart_after(stop: Stop) {
   match stop {
     :shutdown => send_sigterm()
@@ -63,9 +63,7 @@ pub fn rehearse(requests: [Str]) {
   for request in requests { expect send("setup", request).starts_with("OK ") }
 }
 
-pub fn expect_reply(request: Str, reply: Str, connection: Str = "ann") {
-  expect send(connection, request) == reply
-}
+pub fn expect_reply(request: Str, reply: Str) { expect send("ann", request) == reply }
 
 pub fn expect_refusal(requests: [Str], name: Str) {
   for request in requests { expect send("ann", request).starts_with("ERR {name} ") }

@@ -23,14 +23,21 @@ test "a plan lists a leg for each band" {
 
 // ## Jobs
 
-test "an engineer changes the field, and comes back to see how each job went" {
+// Leaves the magnet on its own at 1.5 T, with a full vessel.
+fn charge_to_half_field() { rehearse(["FIELD 1.5", "SKIP 1290", "FILL"]) }
+
+test "a malformed field change starts no job" {
   with_server(() => {
     expect_reply("JOB", "OK job=none")
     expect_refusal(["FIELD 3.000001", "FIELD -1", "FIELD 1.0000001", "PLAN FIELD x"], "bad_field")
     expect_refusal(["FIELD 1 0"], "bad_rate")
     expect_refusal(["FIELD", "PLAN FIELD"], "usage")
+    expect_reply("JOB", "OK job=none")
+  })
+}
 
-    // One SKIP spans a whole job.
+test "one SKIP spans a whole job" {
+  with_server(() => {
     expect_reply(
       "FIELD 3",
       "OK current=500.000 seconds=6090 helium_needed=105.600 steps=warm:30,ramp:3000,cool:60,park:3000",
@@ -40,8 +47,12 @@ test "an engineer changes the field, and comes back to see how each job went" {
       "OK state=holding output=0.000 magnet=500.000 field=3.000000 heater=off switch=closed helium=894.400 coil=4.200",
     )
     expect_reply("JOB", "OK job=done from=0.000000 goal=3.000000")
+  })
+}
 
-    // A job with every step keeps the controls to itself.
+test "a job with every step keeps the controls to itself" {
+  with_server(() => {
+    rehearse(["FIELD 3", "SKIP 6090"])
     expect_reply(
       "FIELD 1.5",
       "OK current=250.000 seconds=6090 helium_needed=90.750 steps=match:3000,warm:30,ramp:2400,cool:60,park:600",
@@ -59,21 +70,33 @@ test "an engineer changes the field, and comes back to see how each job went" {
       "SKIP 1",
       "OK state=holding output=0.000 magnet=250.000 field=1.500000 heater=off switch=closed helium=803.650 coil=4.200",
     )
+  })
+}
 
-    // A job with no steps is done at once.
+test "a job with no steps is done at once" {
+  with_server(() => {
+    charge_to_half_field()
     expect_reply("FIELD 1.5", "OK current=250.000 seconds=0 helium_needed=0.000 steps=none")
     expect_reply("JOB", "OK job=done from=1.500000 goal=1.500000")
+  })
+}
 
-    // There's helium for this one's first four steps, but not for the last.
-    rehearse(["FILL"])
+test "a job is refused if there's helium for all but its last step, and leaves no record" {
+  with_server(() => {
+    charge_to_half_field()
+    rehearse(["FIELD 1.5"])
     expect_reply(
       "PLAN FIELD 1.995 0.005",
       "OK current=332.500 seconds=18120 helium_needed=503.400 steps=match:600,warm:30,ramp:16500,cool:60,park:930 refusal=low_helium",
     )
     expect_refusal(["FIELD 1.995 0.005"], "low_helium")
     expect_reply("JOB", "OK job=done from=1.500000 goal=1.500000")
+  })
+}
 
-    // HOLD ends a job, and the next one starts from the open switch.
+test "HOLD ends a job, and the next one starts from the open switch" {
+  with_server(() => {
+    charge_to_half_field()
     expect_reply(
       "FIELD 0.6",
       "OK current=100.000 seconds=1290 helium_needed=16.750 steps=match:600,warm:30,ramp:400,cool:60,park:200",
@@ -88,28 +111,39 @@ test "an engineer changes the field, and comes back to see how each job went" {
       "FIELD 1.35",
       "OK current=225.000 seconds=560 helium_needed=2.800 steps=cool:60,park:500",
     )
-    rehearse(["SKIP 560"])
+    expect_reply(
+      "SKIP 560",
+      "OK state=holding output=0.000 magnet=225.000 field=1.350000 heater=off switch=closed helium=990.750 coil=4.200",
+    )
+  })
+}
 
-    // A restart ends one.
+test "a restart ends a job, and the next one starts from the current that it left" {
+  with_server(() => {
+    rehearse(["FIELD 1.35", "SKIP 1090", "HELIUM 990.75"])
     expect_reply(
       "FIELD 3",
       "OK current=500.000 seconds=6090 helium_needed=93.250 steps=match:500,warm:30,ramp:2500,cool:60,park:3000",
     )
     rehearse(["SKIP 630"])
     restart_after(:crash)
-    for connection in ["ann", "setup"] { close(connection) }
+    close("ann")
     expect_reply("JOB", "OK job=restarted from=1.350000 goal=3.000000 step=ramp")
     expect_reply(
       "SKIP 6000",
       "OK state=holding output=0.000 magnet=250.000 field=1.500000 heater=off switch=closed helium=984.800 coil=4.200",
     )
-
-    // So does a quench.
     expect_reply(
       "FIELD 0",
       "OK current=0.000 seconds=1290 helium_needed=21.450 steps=match:600,warm:30,ramp:600,cool:60",
     )
-    rehearse(["SKIP 10"])
+  })
+}
+
+test "a quench ends a job, whose record outlasts RESET, HOLD and a restart" {
+  with_server(() => {
+    charge_to_half_field()
+    rehearse(["FIELD 0", "SKIP 10"])
     quenched = send("ann", "QUENCH")
     expect quenched.starts_with("OK state=quenched ") and quenched.ends_with(" peak=16.700")
     expect reading(quenched, "dumped") == "250.000" and reading(quenched, "step") is none
@@ -119,41 +153,54 @@ test "an engineer changes the field, and comes back to see how each job went" {
     rehearse(["RESET", "HOLD"])
     expect_reply("JOB", record)
     restart_after(:crash)
-    expect_reply("JOB", record, "bob")
+    close("ann")
+    expect_reply("JOB", record)
   })
 }
 
 // ## Drills
 
-test "an instructor sets the helium, and the magnet goes by the new level" {
+const run_down: Str =
+  "OK state=holding output=0.000 magnet=0.000 field=0.000000 heater=off switch=closed"
+
+test "a malformed level changes nothing" {
   with_server(() => {
     expect_refusal(["HELIUM 1000.001", "HELIUM -1", "HELIUM 450.0001", "HELIUM full"], "bad_level")
     expect_refusal(["HELIUM", "HELIUM 1 2"], "usage")
     expect reading(send("ann", "STATUS"), "helium") == "1000.000"
+  })
+}
 
-    // A low level stops ramps and jobs from starting, and survives a crash.
+test "a low level stops ramps and jobs from starting, and survives a crash" {
+  with_server(() => {
     rehearse(["FIELD 1.5", "SKIP 1290"])
     low = "OK state=holding output=0.000 magnet=250.000 field=1.500000 heater=off switch=closed helium=450.000 coil=4.200"
     expect_reply("helium 450", low)
     expect_refusal(["FIELD 0", "RAMP 250"], "low_helium")
     restart_after(:crash)
-    for connection in ["ann", "setup"] { close(connection) }
+    close("ann")
     expect_reply("STATUS", low)
     expect_reply("JOB", "OK job=done from=0.000000 goal=1.500000")
+  })
+}
 
-    // A millilitre decides whether a job can start.
+test "a millilitre decides whether a job can start" {
+  with_server(() => {
+    charge_to_half_field()
     rehearse(["HELIUM 521.449"])
     expect_reply(
       "PLAN FIELD 0",
       "OK current=0.000 seconds=1290 helium_needed=21.450 steps=match:600,warm:30,ramp:600,cool:60 refusal=low_helium",
     )
     rehearse(["HELIUM 521.45", "FIELD 0"])
-    run_down = "OK state=holding output=0.000 magnet=0.000 field=0.000000 heater=off switch=closed"
     expect_reply("SKIP 1290", "{run_down} helium=500.000 coil=4.455")
     expect_reply("HELIUM 1000", "{run_down} helium=1000.000 coil=4.455")
     expect_reply("FILL", "{run_down} helium=1000.000 coil=4.455")
+  })
+}
 
-    // A coil that's out of the liquid warms until it quenches.
+test "a coil that's out of the liquid warms until it quenches" {
+  with_server(() => {
     rehearse(["FIELD 3", "SKIP 6090"])
     bare = "OK state=holding output=0.000 magnet=500.000 field=3.000000 heater=off switch=closed helium=380.000"
     expect_reply("HELIUM 380", "{bare} coil=4.200")
