@@ -15,6 +15,11 @@ start_server() {
   connect
 }
 
+stop_server() {
+  kill "$pid"
+  wait "$pid" || fail "the server didn't exit cleanly on SIGTERM"
+}
+
 kill_server() {
   kill -9 "$pid"
   wait "$pid" 2> /dev/null || true
@@ -30,4 +35,14 @@ ask() {
 expect_reply() {
   ask "$1"
   [[ $reply == $2 ]] || fail "$1 gave $reply"
+}
+
+# Polls until STATUS matches the pattern $1, which has to happen within 20 s.
+wait_for_status() {
+  for _ in $(seq 200); do
+    ask STATUS
+    [[ $reply == $1 ]] && return
+    sleep 0.1
+  done
+  fail "STATUS still gives $reply"
 }

@@ -30,11 +30,7 @@ expect_reply 'SKIP 86400' 'OK *magnet=500.000 *'
 
 # At this speed, a whole ramp takes one real second.
 expect_reply 'RAMP 500' 'OK seconds=3000 *'
-for _ in $(seq 200); do
-  ask STATUS
-  [[ $reply == *state=holding* ]] && break
-  sleep 0.1
-done
+wait_for_status 'OK state=holding *'
 expect_reply 'HEATER ON' 'OK *output=500.000 magnet=500.000 *heater=on *'
 
 # The slowest ramp that can be asked for, on the longest line.
@@ -54,8 +50,7 @@ for _ in $(seq 100); do
 done
 for client in "${clients[@]}"; do wait "$client"; done
 
-kill "$pid"
-wait "$pid" || fail "the server didn't exit cleanly on SIGTERM"
+stop_server
 
 # A job that takes nearly all the helium there is, in one skip. Its record survives a crash.
 start_server --speed 0 --data jobs
@@ -74,22 +69,15 @@ kill_server
 start_server --speed 0 --data jobs
 expect_reply STATUS 'OK state=holding *magnet=484.400 *helium=0.000 coil=4.200'
 expect_reply 'SKIP 86400' 'OK state=quenched *quench=overheated *dumped=484.400 *'
-kill "$pid"
-wait "$pid"
+stop_server
 
 # A script of 16 KB runs to its end, though its sender hangs up on all its replies.
 start_server --speed 0 --data scripts
 { yes FILL | head -n 3274; echo 'HELIUM 777.25'; } > script
 [ "$(wc -c < script)" = 16384 ] || fail "the script isn't 16 KB"
 cat script > "/dev/tcp/127.0.0.1/$PORT"
-for _ in $(seq 200); do
-  ask STATUS
-  [[ $reply == *helium=777.250* ]] && break
-  sleep 0.1
-done
-expect_reply STATUS 'OK *helium=777.250 *'
-kill "$pid"
-wait "$pid"
+wait_for_status 'OK *helium=777.250 *'
+stop_server
 
 # With few file descriptors, a newcomer is turned away, and those who are connected carry on.
 ulimit -n 128
@@ -105,8 +93,7 @@ done
 [[ $reply == 'ERR full '* ]] || fail "a full server gave $reply"
 exec 3<&4
 expect_reply RESET 'OK state=holding *'
-kill "$pid"
-wait "$pid"
+stop_server
 
 # Damaged data isn't taken for a new magnet.
 for file in data/*; do echo damaged > "$file"; done
