@@ -1,7 +1,8 @@
 // Scenes about starting and stopping. The rest are in scenes/, with a file for each subject.
 import server/scenarios { checkpoint, send_sigterm, set_disk_fault, start, wait }
 import ./scenes/helpers {
-  reading, rehearse, restart_after, send, Stop, switch_to_folder, with_server, with_server_at,
+  expect_refusal, expect_reply, reading, rehearse, restart_after, send, Stop, switch_to_folder,
+  with_server, with_server_at,
 }
 
 with scenarios
@@ -81,6 +82,20 @@ test "a restart in the middle of a ramp traps the current that the last poll sho
     status = send("bob", "SKIP 100")
     expect status.starts_with("OK state=holding output=0.000 magnet=50.500 ")
     expect status.contains(" heater=off switch=closed")
+  })
+}
+
+test "a restart closes a switch that was warming, and leaves a finished job's record alone" {
+  with_server(() => {
+    rehearse(["FIELD 0.6", "SKIP 490", "RAMP 100", "SKIP 200", "HEATER ON", "SKIP 10"])
+    restart_after(:crash)
+
+    expect_reply(
+      "STATUS",
+      "OK state=holding output=0.000 magnet=100.000 field=0.600000 heater=off switch=closed helium=991.250 coil=4.210",
+    )
+    expect_refusal(["HEATER ON"], "mismatch")
+    expect_reply("JOB", "OK job=done from=0.000000 goal=0.600000")
   })
 }
 

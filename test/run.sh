@@ -5,10 +5,11 @@ source "$(dirname "$0")/helpers.sh"
 trap 'kill "$pid" 2> /dev/null || true' EXIT
 
 # Runs another server with the arguments after $2. It has to exit with $1, and $2 says why.
+# What it printed is left in the file output.
 expect_exit() {
   local code=0
-  timeout 20 "$PROGRAM" "${@:3}" || code=$?
-  [ $code = "$1" ] || fail "$2 exited with $code"
+  timeout 20 "$PROGRAM" "${@:3}" > output 2>&1 || code=$?
+  [ $code = "$1" ] || fail "$2 exited with $code: $(cat output)"
 }
 
 start_server --speed 0
@@ -98,3 +99,7 @@ stop_server
 # Damaged data isn't taken for a new magnet.
 for file in data/*; do echo damaged > "$file"; done
 expect_exit 4 'damaged data' --listen 127.0.0.1:0
+
+# Nor is missing data, if it's meant to be there.
+DATA_THERE=1 expect_exit 2 'missing data' --listen 127.0.0.1:0 --data missing
+if grep -q listening output; then fail "the server listened with its data missing"; fi

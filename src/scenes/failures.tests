@@ -175,6 +175,16 @@ test "while a quench may or may not have been saved, polls say so, and HELP stil
   })
 }
 
+test "a malformed poll gets its usual refusal while polls are in doubt" {
+  with_server(() => {
+    quench_on_a_broken_disk()
+    expect_refusal(["PLAN 501"], "bad_current")
+    expect_refusal(["PLAN FIELD 4"], "bad_field")
+    expect_refusal(["JOB 1"], "usage")
+    expect_refusal(["STATUS"], "in_doubt")
+  })
+}
+
 test "no command's reply shows a reading while polls are in doubt, or ends the doubt" {
   with_server(() => {
     quench_on_a_broken_disk()

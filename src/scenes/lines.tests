@@ -27,6 +27,15 @@ test "a line that isn't a command closes the connection, and the lines after it 
   })
 }
 
+test "a line that isn't UTF-8 isn't a command" {
+  with_server(() => {
+    reply = write_bytes("stranger", concat(["JOB\nSTATUS", [0xFF], "\nFIELD 3\n"]), 1s)
+    expect reply.bytes() == "OK job=none\nERR unknown there's no such command\n"
+    expect reply.is_closed()
+    expect_reply("JOB", "OK job=none")
+  })
+}
+
 test "a web page's request gets no reply, not even for its unfinished body" {
   with_server(() => {
     expect replies_to("POST / HTTP/1.1\r\nHost: a\r\n\r\nQUENCH").is_empty()
@@ -111,6 +120,13 @@ test "a last line with no newline isn't refused if it's blank" {
 test "a last line with no newline gets no reply if an earlier line closed the connection" {
   with_server(() => {
     expect replies_to("STAUTS\nFIELD 3") == ["ERR unknown there's no such command"]
+    expect_reply("JOB", "OK job=none")
+  })
+}
+
+test "a line with no newline that's one byte over the limit is only unfinished" {
+  with_server(() => {
+    expect replies_to("FIELD 3".pad_end(1_025)) == [unfinished]
     expect_reply("JOB", "OK job=none")
   })
 }

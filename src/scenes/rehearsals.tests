@@ -21,6 +21,19 @@ test "a plan lists a leg for each band" {
   })
 }
 
+test "zeros after the last decimal that a number may have don't count" {
+  with_server(() => {
+    expect_reply(
+      "PLAN FIELD 1.5000000",
+      "OK current=250.000 seconds=1290 helium_needed=21.600 steps=warm:30,ramp:600,cool:60,park:600 refusal=none",
+    )
+    expect_reply(
+      "PLAN 250.0000 0.2500",
+      "OK seconds=1000 helium_needed=5.000 legs=0.000>200.000@0.250,200.000>250.000@0.250 refusal=none",
+    )
+  })
+}
+
 // ## Jobs
 
 // Leaves the magnet on its own at 1.5 T, with a full vessel.
@@ -233,5 +246,25 @@ test "a level that would starve a ramp is refused with advice of its own" {
       "RAMP 100",
       "ERR low_helium the ramp would end with less than 500 L of helium, so send FILL or go faster",
     )
+  })
+}
+
+test "even in a job's last second, a low level has to wait for HOLD" {
+  with_server(() => {
+    rehearse(["FIELD 3", "SKIP 6089"])
+    expect_reply(
+      "HELIUM 450",
+      "ERR low_helium the ramp or job would end with less than 500 L, so wait for it or send HOLD",
+    )
+    rehearse(["HOLD"])
+    expect_reply(
+      "HELIUM 450",
+      "OK state=holding output=0.500 magnet=500.000 field=3.000000 heater=off switch=closed helium=450.000 coil=4.200",
+    )
+    expect_reply(
+      "FIELD 3",
+      "ERR low_helium the ramp would end with less than 500 L of helium, so send FILL or go faster",
+    )
+    expect_reply("JOB", "OK job=held from=0.000000 goal=3.000000 step=park")
   })
 }
