@@ -11,11 +11,11 @@ import ./supply {
 // `saved` is none while it's in doubt what a restart would bring back.
 pub fn answer(saved: Supply?, query: Query) -> Text {
   claim if saved is some(supply) and query is :status { result == replies.status(supply) }
-  claim if saved is none and query is not :help { result == replies.in_doubt }
+  claim if saved is none and query is not :help { result == replies.refusal(:in_doubt) }
 
   match (query, saved) {
     (:help, _) => "OK {protocol.forms.join(", ")}"
-    (_, none) => replies.in_doubt
+    (_, none) => replies.refusal(:in_doubt)
     (:status, some(supply)) => replies.status(supply)
     (:plan(course), some(supply)) => replies.plan(supply, course)
     (:plan_field(course), some(supply)) => replies.plan_field(supply, course)

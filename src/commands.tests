@@ -284,7 +284,7 @@ test "a job is refused as a ramp is, in the same order" {
   for line in ["PLAN 0", "PLAN FIELD 0"] { expect shows(supply.send([line]), "refusal={reason}") }
 
   before = copy supply
-  reply = supply.send([each("RAMP 0", "FIELD 0")]) catch Refusal(given) { Text(given.name) }
+  reply = supply.send([each("RAMP 0", "FIELD 0")]) catch Refusal(given) { Text(given.word) }
   expect reply == reason and supply == before
 }
 
@@ -452,8 +452,10 @@ test "README.md's drill runs as written" {
 // Sends a line, and does what each refusal says to. Returns whether it was accepted in the end.
 fn Supply.insist(edit self, request: Str) -> Bool {
   var line = Text(request)
-  for _ in Refusal.all {
+  for _ in 0..Refusal.all.count(reason => reason.kind is :interlock) {
     _ = @send([line]) catch Refusal(reason) {
+      expect reason.kind is :interlock
+
       advice = reason.explanation
       if advice.contains("faster") { line = line.words().list().first_items(2).join(" ") }
       if advice.cut_text("send ").1 is some(rest) {

@@ -1,8 +1,10 @@
 // Reads a request from a line of text.
 import ./cryostat { Level }
 import ./ramps { Course }
+import ./refusal { Refusal }
 import ./units { Amps, Current, Field, Litres, Rate, Tesla }
 
+pub const max_line_size = 1_024
 const max_skip = 86_400
 
 // How each command is written, for HELP.
@@ -41,21 +43,11 @@ pub type Command =
   | reset
   | skip(SkipSeconds)
 
-pub table BadLine | explanation: Str {
-  unknown         | "there's no such command"
-  usage           | "the command has the wrong arguments, so see HELP"
-  bad_current     | "a current is 0 to 500 A, with three decimals at most"
-  bad_field       | "a field is 0 to 3 T, with six decimals at most"
-  bad_level       | "a level is 0 to 1000 L, with three decimals at most"
-  bad_rate        | "a rate is at least 0.001 A/s, with three decimals at most"
-  bad_seconds     | "a skip is 1 to 86400 whole seconds"
-}
-
-pub fn parse(line: [u8]) -> Request fails BadLine {
-  text = (line.utf8() else fail BadLine.unknown).upper_ascii()
+pub fn parse(line: [u8]) -> Request fails Refusal {
+  text = (line.utf8() else fail Refusal.unknown).upper_ascii()
   match text.words().list() {
     ["STATUS"] => :query(:status)
-    ["PLAN", "FIELD"] => fail BadLine.usage
+    ["PLAN", "FIELD"] => fail Refusal.usage
     ["PLAN", "FIELD", goal] => :query(:plan_field(parse_field_course(goal, none)))
     ["PLAN", "FIELD", goal, rate] => :query(:plan_field(parse_field_course(goal, rate)))
     ["PLAN", target] => :query(:plan(parse_course(target, none)))
@@ -75,8 +67,8 @@ pub fn parse(line: [u8]) -> Request fails BadLine {
     ["QUENCH"] => :command(:quench)
     ["RESET"] => :command(:reset)
     ["SKIP", seconds] => :command(:skip(parse_seconds(seconds)))
-    [name, ..] if forms.any(form => form.words().first() == name) => fail BadLine.usage
-    else => fail BadLine.unknown
+    [name, ..] if forms.any(form => form.words().first() == name) => fail Refusal.usage
+    else => fail Refusal.unknown
   }
 }
 
@@ -90,26 +82,26 @@ fn parse_field_course(goal: Str, rate: Str?) -> Course {
 }
 
 fn parse_field(word: Str) -> Field {
-  tesla = Tesla.read(word) else fail BadLine.bad_field
-  Field.of(tesla) else fail BadLine.bad_field
+  tesla = Tesla.read(word) else fail Refusal.bad_field
+  Field.of(tesla) else fail Refusal.bad_field
 }
 
 fn parse_current(word: Str) -> Current {
-  amps = Amps.read(word) else fail BadLine.bad_current
-  Current.of(amps) else fail BadLine.bad_current
+  amps = Amps.read(word) else fail Refusal.bad_current
+  Current.of(amps) else fail Refusal.bad_current
 }
 
 fn parse_level(word: Str) -> Level {
-  litres = Litres.read(word) else fail BadLine.bad_level
-  Level.of(litres) else fail BadLine.bad_level
+  litres = Litres.read(word) else fail Refusal.bad_level
+  Level.of(litres) else fail Refusal.bad_level
 }
 
 fn parse_rate(word: Str) -> Rate {
-  amps = Amps.read(word) else fail BadLine.bad_rate
-  Rate.of(amps) else fail BadLine.bad_rate
+  amps = Amps.read(word) else fail Refusal.bad_rate
+  Rate.of(amps) else fail Refusal.bad_rate
 }
 
 fn parse_seconds(word: Str) -> SkipSeconds {
-  seconds = word.to_int() else fail BadLine.bad_seconds
-  SkipSeconds.of(seconds) else fail BadLine.bad_seconds
+  seconds = word.to_int() else fail Refusal.bad_seconds
+  SkipSeconds.of(seconds) else fail Refusal.bad_seconds
 }

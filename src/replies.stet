@@ -2,6 +2,7 @@
 import ./jobs { Job, Plan }
 import ./quenches { Quench }
 import ./ramps { Course }
+import ./refusal { Refusal }
 import ./supply { helium_for, Ramp, Supply }
 import ./switch { Switch }
 import ./units
@@ -63,7 +64,7 @@ fn job_progress(supply: Supply) -> Text {
 
 // Describes a ramp from where the supply is now, and says why it would be refused.
 pub fn plan(supply: Supply, course: Course) -> Text {
-  "OK {describe_ramp(supply, course)} refusal={supply.ramp_refusal(course)?.name else "none"}"
+  "OK {describe_ramp(supply, course)} {foretell(supply.ramp_refusal(course))}"
 }
 
 pub fn ramp_started(supply: Supply, course: Course) -> Text { "OK {describe_ramp(supply, course)}" }
@@ -77,7 +78,7 @@ fn describe_ramp(supply: Supply, course: Course) -> Text {
 
 // Describes a job from where the supply is now, and says why it would be refused.
 pub fn plan_field(supply: Supply, course: Course) -> Text {
-  "OK {describe_quote(supply.quote(course))} refusal={supply.job_refusal(course)?.name else "none"}"
+  "OK {describe_quote(supply.quote(course))} {foretell(supply.job_refusal(course))}"
 }
 
 pub fn job_started(quote: Plan) -> Text { "OK {describe_quote(quote)}" }
@@ -112,15 +113,7 @@ fn describe_quench(quench: Quench) -> Text {
   "quench={quench.cause.name} at={quench.at} {dumped} {effects}"
 }
 
-pub fn refusal(name: Str, explanation: Str) -> Text { "ERR {name} {explanation}" }
+pub fn refusal(reason: Refusal) -> Text { "ERR {reason.word} {reason.explanation}" }
 
-pub const in_doubt: Text =
-  refusal("in_doubt", "the last change may or may not be saved, so ask again when the disk works")
-
-pub fn not_saved(had_no_effect: Bool) -> Text {
-  if had_no_effect {
-    refusal("not_saved", "the command couldn't be saved, and had no effect")
-  } else {
-    refusal("unconfirmed", "the command may or may not have been saved, so check with STATUS")
-  }
-}
+// The refusal that a command would get.
+fn foretell(reason: Refusal?) -> Text { "refusal={reason?.word else "none"}" }

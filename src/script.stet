@@ -2,8 +2,8 @@
 // whether or not its sender reads them.
 import net
 import server/listener { Connection, EndReason }
+import ./protocol { max_line_size }
 
-pub const max_line_size = 1_024
 const max_script_size = 16_384
 const write_timeout = 60s
 const write_pause = 100ms  // How often a write that is stuck looks for more of the script.

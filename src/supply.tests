@@ -307,7 +307,7 @@ fn random_action(edit rng: random.Rng) -> Action {
 // One long rehearsal gets into corners that many short ones don't, so this checks that it did.
 test "a supply agrees with the model" {
   var rng = random.new(each(1, 2, 3)), supply = Supply(), model = Model {}
-  var refusals = Set<Text>(), causes = Set<Text>(), helium_ran_out = Set<Bool>()
+  var refusals = Set<Refusal>(), causes = Set<Text>(), helium_ran_out = Set<Bool>()
   var coil_was_warmer = Set<Bool>(), outcomes = Set<Text>(), steps = Set<Text>()
   for turn in 0..4_000 {
     now = Moment.from_seconds(turn)
@@ -321,7 +321,7 @@ test "a supply agrees with the model" {
     for _ in 0..seconds { model.second(now) }
     expect supply.as_model(model.rate) == model
 
-    if refusal is some(reason) { refusals.add(reason.name) }
+    if refusal is some(reason) { refusals.add(reason) }
     if supply.last_quench is some(record) { causes.add(record.cause.name) }
     if supply.job is some(job) { outcomes.add(job.outcome.name) }
     if supply.job?.step is some(step) { steps.add(step.word) }
@@ -331,7 +331,7 @@ test "a supply agrees with the model" {
     }
   }
 
-  expect refusals == Set.of(Refusal.all.map(reason => Text(reason.name)))
+  expect refusals == Set.of(Refusal.all.filter(reason => reason.kind is :interlock))
   expect causes.size == Cause.all.size
   expect outcomes.size == Outcome.all.size and steps.size == Step.all.size
   expect helium_ran_out.size == 2 and coil_was_warmer.size == 2

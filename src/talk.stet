@@ -8,7 +8,7 @@ import ./doubt
 import ./protocol { Request }
 import ./refusal { Refusal }
 import ./replies
-import ./script { max_line_size, Script }
+import ./script { Script }
 import ./state { database }
 
 pub const options: listener.Options = listener.Options {
@@ -26,9 +26,7 @@ pub fn handle_connection(edit connection: listener.Connection) {
   var script = Script()
   run_lines(edit script, edit connection) catch reason {
     if reason is :closed and not connection.buffered().trim().is_empty() {
-      script.add_reply(
-        replies.refusal("unfinished", "the last line had no newline, so it wasn't run")
-      )
+      script.add_reply(replies.refusal(:unfinished))
     }
 
     if reason is not :aborted { script.send_replies(edit connection) }
@@ -44,24 +42,18 @@ fn run_lines(edit script: Script, edit connection: listener.Connection) {
     line = script.next_line(edit connection)
     if line.trim().is_empty() { continue }
 
-    request = protocol.parse(line) catch bad_line {
-      script.add_reply(replies.refusal(bad_line.name, bad_line.explanation))
-
-      // The client may be speaking another protocol, so its later lines mustn't run as commands.
-      if bad_line is :unknown { return }
-      continue
-    }
-
-    reply = respond(request) catch e {
-      match e {
-        Refusal(reason) => replies.refusal(reason.word(), reason.explanation)
+    reply = respond(protocol.parse(line)) catch e {
+      reason: Refusal = match e {
+        Refusal(reason) => reason
         error.Error(failure) => {
           Log.line("can't save a command: {failure}")
-
-          // The client's later commands may depend on this one, so they aren't run.
-          return script.add_reply(replies.not_saved(failure.had_no_effect()))
+          if failure.had_no_effect() { :not_saved } else { :unconfirmed }
         }
       }
+
+      script.add_reply(replies.refusal(reason))
+      if reason.kind is :closing { return }
+      continue
     }
 
     script.add_reply(reply)
@@ -85,8 +77,8 @@ fn respond(request: Request) -> Text {
 // The listener calls this whenever a connection ends, unless handle_connection returned normally.
 pub fn send_goodbye(socket: net.Conn, reason: listener.EndReason) {
   farewell = match reason {
-    :full => replies.refusal("full", "the server has no room for another connection")
-    :too_long => replies.refusal("too_long", "a line can have {max_line_size} bytes at most")
+    :full => replies.refusal(:full)
+    :too_long => replies.refusal(:too_long)
     :draining | :idle | :stopped(_) | :closed | :aborted => return
   }
 
