@@ -5,17 +5,18 @@ import server/listener
 import server/rules
 import ./commands
 import ./doubt
+import ./outbox { Outbox }
 import ./protocol { Request }
 import ./refusal { Refusal }
 import ./replies
-import ./script { Script }
+import ./script { max_replies_size, Script }
 import ./state { database }
 
 pub const options: listener.Options = listener.Options {
   idle_timeout: 1h,  // An engineer may sit through a whole ramp without typing.
   request_read_timeout: 60s,
   shutdown_timeout: 4s,
-  memory_per_connection: 1 << 20,  // The replies to one script may take nearly this much.
+  memory_per_connection: max_replies_size,
 }
 
 pub fn handle_connection(edit connection: listener.Connection) {
@@ -23,23 +24,24 @@ pub fn handle_connection(edit connection: listener.Connection) {
   claim before protocol.parse(line) { last Script.next_line returned line }
   claim before respond(request) { last protocol.parse returned request }
 
-  var script = Script()
-  run_lines(edit script, edit connection) catch reason {
+  var outbox = Outbox()
+  run_lines(edit connection, edit outbox) catch reason {
     if reason is :closed and not connection.buffered().trim().is_empty() {
-      script.add_reply(replies.refusal(:unfinished))
+      outbox.add(replies.refusal(:unfinished))
     }
 
-    if reason is not :aborted { script.send_replies(edit connection) }
+    if reason is not :aborted { outbox.send_all(edit connection) }
     fail reason
   }
 
-  script.send_replies(edit connection)
+  outbox.send_all(edit connection)
 }
 
 // Returns after a refusal that closes the connection.
-fn run_lines(edit script: Script, edit connection: listener.Connection) {
+fn run_lines(edit connection: listener.Connection, edit outbox: Outbox) {
+  var script = Script()
   loop {
-    line = script.next_line(edit connection)
+    line = script.next_line(edit connection, edit outbox)
     if line.trim().is_empty() { continue }
 
     reply = respond(protocol.parse(line)) catch e {
@@ -51,12 +53,12 @@ fn run_lines(edit script: Script, edit connection: listener.Connection) {
         }
       }
 
-      script.add_reply(replies.refusal(reason))
+      outbox.add(replies.refusal(reason))
       if reason.kind is :closing { return }
       continue
     }
 
-    script.add_reply(reply)
+    outbox.add(reply)
   }
 }
 

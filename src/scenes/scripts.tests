@@ -4,8 +4,10 @@ import tasks
 import server/scenarios {
   close, send_sigterm, set_disk_fault, wait, write_bytes, write_bytes_until,
 }
+import /src/talk
 import ./helpers {
-  expect_reply, polls, read_to_end, reading, send, send_script, switch_to_folder, with_server,
+  expect_reply, polls, read_to_end, reading, rehearse, send, send_script, switch_to_folder,
+  with_server,
 }
 
 with scenarios
@@ -164,6 +166,16 @@ test "the rest of a script runs if it arrives while the replies are stuck, and n
 
     Net.shutdown(socket)
     expect read_to_end(socket) == "{"{send("ann", "HELP")}\n".repeat(3_000)}{status}\n"
+  })
+}
+
+// FILL is the shortest line that's answered with a poll, which is longest after a quench.
+test "a script's longest replies fit in the memory that a connection is counted as" {
+  line = "{each("FILL", "HELP", "JOB", "PLAN 500", "PLAN FIELD 0")}\n"
+  with_server(() => {
+    rehearse(["FIELD 3", "SKIP 6090", "HELIUM 380", "SKIP 120"])
+    replies_size = (send("ann", line.trim_end()).size + 1) * 16_384.ceil_div(line.size)
+    expect replies_size <= talk.options.memory_per_connection
   })
 }
 
