@@ -55,7 +55,7 @@ fn run_listener(address: net.Address, speed: ticker.Speed) {
     talk.options,
     port => Console.line("listening on {address.line_with_port(port)}"),
     connection => talk.handle_connection(edit connection),
-    talk.send_goodbye,
+    talk.turn_away,
     background: () => { _ = tasks.all(() => ticker.run(speed), doubt.keep_settling) },
   )
   if not has_listened { tasks.quit(1) }

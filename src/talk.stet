@@ -1,7 +1,7 @@
 // Handles one connection: it reads each line, carries it out, and sends the reply.
 import error
 import net
-import server/listener
+import server/listener { Connection, EndReason }
 import server/rules
 import ./commands
 import ./doubt
@@ -19,18 +19,14 @@ pub const options: listener.Options = listener.Options {
   memory_per_connection: max_replies_size,
 }
 
-pub fn handle_connection(edit connection: listener.Connection) {
+pub fn handle_connection(edit connection: Connection) {
   // Only a whole line is run, since `RAMP 25` may be a torn `RAMP 250`.
   claim before protocol.parse(line) { last Script.next_line returned line }
   claim before respond(request) { last protocol.parse returned request }
 
   var outbox = Outbox()
   run_lines(edit connection, edit outbox) catch reason {
-    if reason is :closed and not connection.buffered().trim().is_empty() {
-      outbox.add(replies.refusal(:unfinished))
-    }
-
-    if reason is not :aborted { outbox.send_all(edit connection) }
+    say_goodbye(edit connection, edit outbox, reason)
     fail reason
   }
 
@@ -38,7 +34,7 @@ pub fn handle_connection(edit connection: listener.Connection) {
 }
 
 // Returns after a refusal that closes the connection.
-fn run_lines(edit connection: listener.Connection, edit outbox: Outbox) {
+fn run_lines(edit connection: Connection, edit outbox: Outbox) {
   var script = Script()
   loop {
     line = script.next_line(edit connection, edit outbox)
@@ -76,13 +72,24 @@ fn respond(request: Request) -> Text {
   }
 }
 
-// The listener calls this whenever a connection ends, unless handle_connection returned normally.
-pub fn send_goodbye(socket: net.Conn, reason: listener.EndReason) {
-  farewell = match reason {
-    :full => replies.refusal(:full)
-    :too_long => replies.refusal(:too_long)
-    :draining | :idle | :stopped(_) | :closed | :aborted => return
+// ## Endings
+
+// Sends the replies that are left when no more lines can be read, and any refusal that says why.
+fn say_goodbye(edit connection: Connection, edit outbox: Outbox, reason: EndReason) {
+  match reason {
+    :aborted => return  // Nobody is there to read them.
+    :too_long => outbox.add(replies.refusal(:too_long))
+    :closed if not connection.buffered().trim().is_empty() =>
+      outbox.add(replies.refusal(:unfinished))
+    :full => {}  // The listener calls `turn_away` next.
+    :closed | :draining | :idle | :stopped(_) => {}
   }
 
-  _ = Net.write(socket, "{farewell}\n")
+  outbox.send_all(edit connection)
+}
+
+// The listener calls this with the reason for each ending. Only `full` is left to it, since a
+// client that there's no room for may never get as far as `handle_connection`.
+pub fn turn_away(socket: net.Conn, reason: EndReason) {
+  if reason is :full { _ = Net.write(socket, "{replies.refusal(:full)}\n") }
 }
