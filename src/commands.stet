@@ -4,7 +4,7 @@ import ./refusal { Refusal }
 import ./replies
 import ./safety
 import ./supply {
-  has_dumped, has_ended_job, has_kept_to_quote, has_run_its_course, has_started_job, helium_for,
+  has_dumped, has_ended_job, has_kept_to_work_left, has_run_its_course, has_started_job, helium_for,
   Supply,
 }
 
@@ -17,8 +17,8 @@ pub fn answer(saved: Supply?, query: Query) -> Text {
     (:help, _) => "OK {protocol.forms.join(", ")}"
     (_, none) => replies.refusal(:in_doubt)
     (:status, some(supply)) => replies.status(supply)
-    (:plan(course), some(supply)) => replies.plan(supply, course)
-    (:plan_field(course), some(supply)) => replies.plan_field(supply, course)
+    (:plan(course), some(supply)) => replies.ramp_plan(supply, course)
+    (:plan_field(course), some(supply)) => replies.job_quote(supply, course)
     (:record, some(supply)) => replies.record(supply)
     (:job, some(supply)) => replies.job(supply)
   }
@@ -35,7 +35,7 @@ pub fn run(edit supply: Supply, command: Command, now: Moment) -> Text fails Ref
   claim match command {
     :hold | :quench => true
     :skip(seconds) => if (old supply).running_job() is some(job) {
-      has_kept_to_quote(old supply, supply, job, seconds)
+      has_kept_to_work_left(old supply, supply, job, seconds)
     } else {
       has_run_its_course(old supply, supply, seconds) and supply.job == old supply.job
     }
@@ -103,7 +103,7 @@ spec fn is_allowed(supply: Supply, command: Command) -> Bool {
     :heater_on => is_heated or (is_idle and supply.output == supply.magnet)
     :heater_off => not is_heated or is_still
     :helium(level) => if supply.running_job() is some(job) {
-      level - supply.plan(job.course).helium() >= 500
+      level - supply.work_left(job.course).helium() >= 500
     } else if supply.ramp is some(running) {
       level - helium_for(running.course, supply.output, supply.switch) >= 500
     } else {

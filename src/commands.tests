@@ -56,7 +56,7 @@ test "HELP shows how each command is written" {
   expect supply.send(["HELP"]).contains(", FILL, HELIUM litres, QUENCH, ")
 }
 
-test "a plan starts nothing" {
+test "PLAN starts nothing" {
   var supply = Supply()
   _ = supply.send(["PLAN 300", "PLAN FIELD 3"])
   expect supply == Supply()
@@ -237,7 +237,7 @@ test "pressing the button again doesn't overwrite the record" {
 
 // ## Jobs
 
-test "a job's plan leaves out the steps that take no time" {
+test "a job's quote leaves out the steps that take no time" {
   var supply = Supply()
   expect supply.send(["PLAN FIELD 1"])
     == "OK current=166.667 seconds=758 helium_needed=12.290 steps=warm:30,ramp:334,cool:60,park:334 refusal=none"

@@ -1,5 +1,5 @@
-// A job takes the magnet to a new current and leaves it on its own. This has its plan and its
-// record, and supply.stet runs it.
+// A job takes the magnet to a new current and leaves it on its own. This has its record and
+// the work that it has left, and supply.stet runs it.
 import ./cryostat { Load }
 import ./ramps { Course }
 import ./switch { cooling_seconds, warming_seconds, Switch }
@@ -25,10 +25,10 @@ pub data Job {
 } where (step is none) == (outcome is :done)
 
 // What a job has left to do, from these readings. `course` is the one that the magnet has to take.
-pub data Plan { course: Course, output: Current, magnet: Current, switch: Switch }
+pub data Work { course: Course, output: Current, magnet: Current, switch: Switch }
 
 // A step that isn't needed, or is over, takes no seconds.
-pub fn Plan.seconds_in(self, step: Step) -> Size {
+pub fn Work.seconds_in(self, step: Step) -> Size {
   has_to_open = not @switch.is_heated() and @magnet != @course.target
   has_to_close = has_to_open or @switch.is_heated()
   match step {
@@ -42,7 +42,7 @@ pub fn Plan.seconds_in(self, step: Step) -> Size {
   }
 }
 
-pub fn Plan.load_in(self, step: Step) -> Load {
+pub fn Work.load_in(self, step: Step) -> Load {
   match step {
     :matching | :parking => cryostat.load_of_ramp(false)
     :warming => cryostat.load_at_rest(@magnet, true)
@@ -51,14 +51,14 @@ pub fn Plan.load_in(self, step: Step) -> Load {
   }
 }
 
-fn Plan.helium_in(self, step: Step) -> Litres { @load_in(step).boil_off() * @seconds_in(step) }
+fn Work.helium_in(self, step: Step) -> Litres { @load_in(step).boil_off() * @seconds_in(step) }
 
-pub fn Plan.steps(self) -> List<Step> { Step.all.filter(step => @seconds_in(step) > 0) }
+pub fn Work.steps(self) -> List<Step> { Step.all.filter(step => @seconds_in(step) > 0) }
 
-pub fn Plan.first_step(self) -> Step? { Step.all.first_where(step => @seconds_in(step) > 0) }
+pub fn Work.first_step(self) -> Step? { Step.all.first_where(step => @seconds_in(step) > 0) }
 
 // Whether the supply is doing the first step, given the course of any ramp that it's running.
-pub fn Plan.is_under_way(self, ramp: Course?) -> Bool {
+pub fn Work.is_under_way(self, ramp: Course?) -> Bool {
   step = @first_step() else return false
   match step {
     :matching => @switch is :closed and ramp == Course { target: @magnet }
@@ -69,7 +69,7 @@ pub fn Plan.is_under_way(self, ramp: Course?) -> Bool {
   }
 }
 
-pub fn Plan.seconds(self) -> Size {
+pub fn Work.seconds(self) -> Size {
   claim never panics
   claim result <= 1_500_090
   claim (result == 0) == (@first_step() is none)
@@ -81,7 +81,7 @@ pub fn Plan.seconds(self) -> Size {
     + @seconds_in(:parking)
 }
 
-pub fn Plan.helium(self) -> Litres {
+pub fn Work.helium(self) -> Litres {
   claim never panics
   claim 0 <= result <= 50_000
   claim if @first_step() is none { result == 0 }
@@ -93,9 +93,9 @@ pub fn Plan.helium(self) -> Litres {
     + @helium_in(:parking)
 }
 
-// A plan is exact, so each second of its first step takes off one second, and the helium that
-// boiled.
-pub proof fn plan_counts_down(before: Plan, after: Plan, ramp: Course?, step: Step) {
+// Work is costed exactly, so each second of its first step takes off one second, and the helium
+// that boiled.
+pub proof fn work_counts_down(before: Work, after: Work, ramp: Course?, step: Step) {
   require before.switch is :closed or before.output == before.magnet
   require before.first_step() == step and before.is_under_way(ramp)
   require after.course == before.course and after.switch == before.switch.after_a_second()

@@ -1,5 +1,5 @@
 // Words the replies, each of which is one line.
-import ./jobs { Job, Plan }
+import ./jobs { Job, Work }
 import ./quenches { Quench }
 import ./ramps { Course }
 import ./refusal { Refusal }
@@ -63,7 +63,7 @@ fn job_progress(supply: Supply) -> Text {
 }
 
 // Describes a ramp from where the supply is now, and says why it would be refused.
-pub fn plan(supply: Supply, course: Course) -> Text {
+pub fn ramp_plan(supply: Supply, course: Course) -> Text {
   "OK {describe_ramp(supply, course)} {foretell(supply.ramp_refusal(course))}"
 }
 
@@ -77,13 +77,13 @@ fn describe_ramp(supply: Supply, course: Course) -> Text {
 }
 
 // Describes a job from where the supply is now, and says why it would be refused.
-pub fn plan_field(supply: Supply, course: Course) -> Text {
+pub fn job_quote(supply: Supply, course: Course) -> Text {
   "OK {describe_quote(supply.quote(course))} {foretell(supply.job_refusal(course))}"
 }
 
-pub fn job_started(quote: Plan) -> Text { "OK {describe_quote(quote)}" }
+pub fn job_started(quote: Work) -> Text { "OK {describe_quote(quote)}" }
 
-fn describe_quote(quote: Plan) -> Text {
+fn describe_quote(quote: Work) -> Text {
   steps = quote.steps().map(step => "{step.word}:{quote.seconds_in(step)}")
   route: Text = if steps.is_empty() { "none" } else { steps.join(",") }
   cost = "seconds={quote.seconds()} helium_needed={quote.helium()}"

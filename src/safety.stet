@@ -3,7 +3,7 @@
 // none of Supply's methods, except to replay a job for judging.
 import ./cryostat
 import ./ramps
-import ./supply { has_kept_to_quote, helium_for, Supply }
+import ./supply { has_kept_to_work_left, helium_for, Supply }
 import ./units { Current }
 
 pub fn has_quenched(before: Supply, after: Supply) -> Bool {
@@ -125,7 +125,8 @@ pub fn replay_job(before: Supply, after: Supply, now: Moment) -> Supply? {
   var reached = before
   for elapsed in 0..seconds {
     invariant reached == before.after_ticks(elapsed, now)
-    invariant before.running_job() is some(job) and has_kept_to_quote(before, reached, job, elapsed)
+    invariant before.running_job() is some(job)
+      and has_kept_to_work_left(before, reached, job, elapsed)
 
     midway = reached.mid_tick(now)
     next = reached.after_tick(now)

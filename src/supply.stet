@@ -2,7 +2,7 @@
 // through the interlocks here.
 import server/store
 import ./cryostat { Level, Load, Temperature }
-import ./jobs { Job, Outcome, Plan, Step }
+import ./jobs { Job, Outcome, Work, Step }
 import ./quenches { Cause, Quench }
 import ./ramps { Course }
 import ./refusal { Refusal }
@@ -52,10 +52,10 @@ pub type Supply {
   // **Jobs.** A job that is running is in the step that it shows, and has enough helium for the
   // rest.
   claim if @job is some(job) and job.outcome is :running {
-    plan = Plan { course: job.course, output: @output, magnet: @magnet, switch: @switch }
-    job.step == plan.first_step()
-      and plan.is_under_way(@ramp?.course)
-      and @helium - plan.helium() >= cryostat.reserve
+    work = Work { course: job.course, output: @output, magnet: @magnet, switch: @switch }
+    job.step == work.first_step()
+      and work.is_under_way(@ramp?.course)
+      and @helium - work.helium() >= cryostat.reserve
       and @coil <= cryostat.max_ramp_temperature
       and not @is_tripped
   }
@@ -166,18 +166,19 @@ pub fn Supply.running_job(self) -> Job? {
 pub fn Supply.is_busy(self) -> Bool { @running_job() is not none }
 
 // What's left of a job that takes the magnet along this course.
-pub fn Supply.plan(self, course: Course) -> Plan {
-  Plan { course, output: @output, magnet: @magnet, switch: @switch }
+pub fn Supply.work_left(self, course: Course) -> Work {
+  Work { course, output: @output, magnet: @magnet, switch: @switch }
 }
 
 pub fn Supply.job_seconds_left(self) -> Size {
   job = @running_job() else return 0
-  @plan(job.course).seconds()
+  @work_left(job.course).seconds()
 }
 
-// Costs a new job, as if any ramp had stopped and the switch had settled.
-pub fn Supply.quote(self, course: Course) -> Plan {
-  Plan { ..@plan(course), switch: @switch.settled() }
+// A quote is all the work of a new job. It goes as if any ramp had stopped and the switch had
+// settled.
+pub fn Supply.quote(self, course: Course) -> Work {
+  Work { ..@work_left(course), switch: @switch.settled() }
 }
 
 pub fn Supply.job_refusal(self, course: Course) -> Refusal? {
@@ -201,8 +202,8 @@ pub spec fn has_started_job(before: Supply, after: Supply, course: Course) -> Bo
     and job.course == course
     and job.step == quote.first_step()
     and job.outcome == (if quote.seconds() == 0 { :done } else { :running })
-    and after.plan(course).seconds() == quote.seconds()
-    and after.plan(course).helium() == quote.helium()
+    and after.work_left(course).seconds() == quote.seconds()
+    and after.work_left(course).helium() == quote.helium()
 }
 
 pub fn Supply.start_job(edit self, course: Course) fails Refusal {
@@ -244,30 +245,31 @@ spec fn has_only_begun_a_step(before: Supply, after: Supply) -> Bool {
 // Begins a job's next step if none is under way, and records where the job has got to.
 fn Supply.carry_on(edit self, start: Current, course: Course) {
   proved require not @is_busy() and not @is_tripped and @coil <= 5
-  proved require @helium - @plan(course).helium() >= 500
-  proved require @plan(course).is_under_way(@ramp?.course)
+  proved require @helium - @work_left(course).helium() >= 500
+  proved require @work_left(course).is_under_way(@ramp?.course)
     or (@ramp is none and @switch is :closed | :open)
 
   claim never panics
   claim has_only_begun_a_step(old self, self)
   claim safety.keeps_the_rules(old self, self)
-  claim @plan(course).seconds() == (old self).plan(course).seconds()
-  claim @plan(course).helium() == (old self).plan(course).helium()
+  claim @work_left(course).seconds() == (old self).work_left(course).seconds()
+  claim @work_left(course).helium() == (old self).work_left(course).helium()
   claim @job is some(job)
-    and (job.start, job.course, job.step) == (start, course, (old self).plan(course).first_step())
-    and if @plan(course).seconds() > 0 {
+    and (job.start, job.course, job.step)
+      == (start, course, (old self).work_left(course).first_step())
+    and if @work_left(course).seconds() > 0 {
       job.outcome is :running
     } else {
       job.outcome is :done and is_parked(self, course.target)
     }
 
-  step = @plan(course).first_step()
+  step = @work_left(course).first_step()
   if step is some(next) and @ramp is none and @switch.seconds_to_settle() is none {
     @begin(next, course) catch _ { panic("an accepted job's steps are never refused") }
   }
 
   prove every each: Step {
-    @plan(course).seconds_in(each) == (old self).plan(course).seconds_in(each)
+    @work_left(course).seconds_in(each) == (old self).work_left(course).seconds_in(each)
   }
 
   @job = Job { start, course, outcome: if step is none { :done } else { :running }, step }
@@ -323,7 +325,7 @@ pub fn Supply.set_helium(edit self, level: Level) fails Refusal {
 
 // What the running job or ramp has yet to boil, if there is one.
 fn Supply.helium_to_finish(self) -> Litres? {
-  if @running_job() is some(job) { return @plan(job.course).helium() }
+  if @running_job() is some(job) { return @work_left(job.course).helium() }
   running = try @ramp
   helium_for(running.course, @output, @switch)
 }
@@ -417,25 +419,25 @@ pub spec fn has_run_its_course(before: Supply, after: Supply, seconds: Int) -> B
     and (seconds < planned or has_arrived(before, after, running.course, seconds - planned))
 }
 
-// **Quotes.** A job never quenches the magnet, and takes just the time and the helium that its plan
-// said. The magnet is then on its own with the new current, for however long.
-pub spec fn has_kept_to_quote(before: Supply, after: Supply, job: Job, elapsed: Int) -> Bool {
-  quoted = before.plan(job.course)
-  left = after.plan(job.course)
+// A job never quenches the magnet, and takes just the time and the helium of the work that it had
+// left. The magnet is then on its own with the new current, for however long.
+pub spec fn has_kept_to_work_left(before: Supply, after: Supply, job: Job, elapsed: Int) -> Bool {
+  work = before.work_left(job.course)
+  left = after.work_left(job.course)
   latest = after.job else return false
   not after.is_tripped
     and after.last_quench == before.last_quench
     and after.helium >= 500
     and after.coil <= 5
     and (latest.start, latest.course) == (job.start, job.course)
-    and if elapsed < quoted.seconds() {
+    and if elapsed < work.seconds() {
       latest.outcome is :running
-        and left.seconds() == quoted.seconds() - elapsed
-        and after.helium - left.helium() == before.helium - quoted.helium()
+        and left.seconds() == work.seconds() - elapsed
+        and after.helium - left.helium() == before.helium - work.helium()
     } else {
       latest.outcome is :done
         and is_parked(after, job.course.target)
-        and after.helium == before.helium - quoted.helium()
+        and after.helium == before.helium - work.helium()
     }
 }
 
@@ -454,9 +456,9 @@ pub fn Supply.advance(edit self, seconds: Size, now: Moment) {
   // A long stretch is just its seconds in turn, so no burst of speed can hide inside one.
   claim self == (old self).after_ticks(seconds, now)
 
-  // Left alone, a job keeps to its quote. One that has ended never resumes.
+  // Left alone, a job does just the work that it had left. One that has ended never resumes.
   claim if (old self).running_job() is some(job) {
-    has_kept_to_quote(old self, self, job, seconds)
+    has_kept_to_work_left(old self, self, job, seconds)
   } else {
     @job == old @job
   }
@@ -484,13 +486,13 @@ pub fn Supply.advance(edit self, seconds: Size, now: Moment) {
     invariant self == (old self).after_ticks(elapsed, now)
     invariant has_kept_to_limits(old self, self, min(elapsed, moving))
     invariant if (old self).running_job() is some(job) {
-      has_kept_to_quote(old self, self, job, elapsed)
+      has_kept_to_work_left(old self, self, job, elapsed)
     } else {
       @job == old @job
     }
 
     invariant if (old self).running_job() is some(job) and elapsed >= moving {
-      has_kept_to_quote(old self, (old self).after_ticks(moving, now), job, moving)
+      has_kept_to_work_left(old self, (old self).after_ticks(moving, now), job, moving)
     }
 
     invariant if is_manual { has_run_its_course(old self, self, elapsed) }
@@ -562,7 +564,7 @@ fn Supply.tick(edit self, now: Moment) {
     self == Supply { ..midway, job: old @job }
   }
 
-  claim if (old self).running_job() is some(job) { has_kept_to_quote(old self, self, job, 1) }
+  claim if (old self).running_job() is some(job) { has_kept_to_work_left(old self, self, job, 1) }
 
   job = @running_job() else return @simulate_second(now)
 
@@ -571,11 +573,11 @@ fn Supply.tick(edit self, now: Moment) {
   @simulate_second(now)
   spec step = job.step else :matching
   prove not @is_tripped and @coil <= 5
-  prove @helium == old @helium - (old self).plan(job.course).load_in(step).boil_off()
+  prove @helium == old @helium - (old self).work_left(job.course).load_in(step).boil_off()
 
-  proof jobs.plan_counts_down(
-    (old self).plan(job.course),
-    @plan(job.course),
+  proof jobs.work_counts_down(
+    (old self).work_left(job.course),
+    @work_left(job.course),
     old @ramp?.course,
     step,
   )
