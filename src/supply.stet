@@ -1,10 +1,10 @@
 // The supply and its magnet. Other modules can't write its fields, so every change to them goes
 // through the interlocks here.
-part supply/specs
+part supply/interlocks, supply/job_steps, supply/specs
 
 import server/store
 import ./cryostat { Level, Load, Temperature }
-import ./jobs { Job, Outcome, Work, Step }
+import ./jobs { Job, Outcome, Step, Work }
 import ./quenches { Cause, Quench }
 import ./ramps { Course }
 import ./refusal { Refusal }
@@ -75,232 +75,15 @@ pub fn Supply.restart(edit self) {
   @output = 0
 }
 
-// ## The heater
-
-pub fn Supply.heater_on(edit self) fails Refusal {
-  // **The interlock.** The heater turns on exactly when the currents match and aren't moving.
-  spec is_matched = old @output == old @magnet and old @ramp is none
-  spec is_free = not old @is_tripped and not (old self).is_busy()
-
-  claim succeeds == (old @switch.is_heated() or (is_matched and is_free))
-  claim if succeeds { @switch is :warming(_) | :open } else { @switch == old @switch }
-
-  // It never brings the currents together by changing one of them.
-  claim self == Supply { ..old self, switch: @switch }
-
-  if @switch.is_heated() { return }
-  if @is_busy() { fail Refusal.busy }
-  if @is_tripped { fail Refusal.quenched }
-  if @ramp is not none { fail Refusal.ramping }
-  if @output != @magnet { fail Refusal.mismatch }
-  @switch = @switch.heated()
-}
-
-pub fn Supply.heater_off(edit self) fails Refusal {
-  claim succeeds
-    == (not old @switch.is_heated() or (old @ramp is none and not (old self).is_busy()))
-  claim if succeeds { @switch is :cooling(_) | :closed } else { @switch == old @switch }
-  claim self == Supply { ..old self, switch: @switch }
-
-  if not @switch.is_heated() { return }
-  if @is_busy() { fail Refusal.busy }
-  if @ramp is not none { fail Refusal.ramping }
-  @switch = @switch.unheated()
-}
-
-// ## Ramps
-
 // The helium that boils while the output follows a course to its end.
 pub fn helium_for(course: Course, output: Current, switch: Switch) -> Litres {
   cryostat.load_of_ramp(switch.is_heated()).boil_off() * course.seconds(output)
-}
-
-pub fn Supply.ramp_refusal(self, course: Course) -> Refusal? {
-  @refusal_to_start(helium_for(course, @output, @switch))
-}
-
-// Why a ramp or a job that needs this much helium can't start.
-fn Supply.refusal_to_start(self, helium_needed: Litres) -> Refusal? {
-  if @is_busy() { return :busy }
-  if @is_tripped { return :quenched }
-  if @ramp is not none { return :ramping }
-  if @switch.seconds_to_settle() is not none { return :settling }
-  if helium_needed > @helium - cryostat.reserve { return :low_helium }
-  if @coil > cryostat.max_ramp_temperature { return :coil_warm }
-  none
-}
-
-pub fn Supply.start_ramp(edit self, course: Course) fails Refusal {
-  spec is_free = not old @is_tripped and old @ramp is none and old @switch is :closed | :open
-  spec has_helium = old @helium - helium_for(course, old @output, old @switch) >= 500
-
-  claim succeeds == (is_free and has_helium and old @coil <= 5 and not (old self).is_busy())
-  claim if fails { self == old self }
-  claim self == Supply { ..old self, ramp: @ramp }
-  claim if succeeds and @output != course.target { @ramp?.course == course }
-
-  if @ramp_refusal(course) is some(reason) { fail reason }
-  if @output != course.target { @ramp = Ramp { start: @output, course } }
-}
-
-// Ends any job, and stops any ramp where it is.
-pub fn Supply.hold(edit self) {
-  claim self == Supply { ..old self, ramp: none, job: @job }
-  claim has_ended_job(old self, self, :held)
-
-  @end_job(:held)
-  @ramp = none
-}
-
-// ## Jobs
-
-pub fn Supply.running_job(self) -> Job? {
-  if @job?.outcome == :running { @job } else { none }
-}
-
-pub fn Supply.is_busy(self) -> Bool { @running_job() is not none }
-
-// What's left of a job that takes the magnet along this course.
-pub fn Supply.work_left(self, course: Course) -> Work {
-  Work { course, output: @output, magnet: @magnet, switch: @switch }
-}
-
-pub fn Supply.job_seconds_left(self) -> Size {
-  job = @running_job() else return 0
-  @work_left(job.course).seconds()
-}
-
-// A quote is all the work of a new job. It goes as if any ramp had stopped and the switch had
-// settled.
-pub fn Supply.quote(self, course: Course) -> Work {
-  Work { ..@work_left(course), switch: @switch.settled() }
-}
-
-pub fn Supply.job_refusal(self, course: Course) -> Refusal? {
-  @refusal_to_start(@quote(course).helium())
-}
-
-pub fn Supply.start_job(edit self, course: Course) fails Refusal {
-  spec is_free = not (old self).is_busy()
-    and not old @is_tripped
-    and old @ramp is none
-    and old @switch is :closed | :open
-  spec has_helium = old @helium - (old self).quote(course).helium() >= 500
-
-  claim succeeds == (is_free and has_helium and old @coil <= 5)
-  claim if fails { self == old self }
-  claim if succeeds {
-    has_started_job(old self, self, course) and has_only_begun_a_step(old self, self)
-  }
-
-  claim safety.keeps_the_rules(old self, self)
-
-  if @job_refusal(course) is some(reason) { fail reason }
-  @carry_on(@magnet, course)
-}
-
-// Begins a job's next step if none is under way, and records where the job has got to.
-fn Supply.carry_on(edit self, start: Current, course: Course) {
-  proved require not @is_busy() and not @is_tripped and @coil <= 5
-  proved require @helium - @work_left(course).helium() >= 500
-  proved require @work_left(course).is_under_way(@ramp?.course)
-    or (@ramp is none and @switch is :closed | :open)
-
-  claim never panics
-  claim has_only_begun_a_step(old self, self)
-  claim safety.keeps_the_rules(old self, self)
-  claim @work_left(course).seconds() == (old self).work_left(course).seconds()
-  claim @work_left(course).helium() == (old self).work_left(course).helium()
-  claim @job is some(job)
-    and (job.start, job.course, job.step)
-      == (start, course, (old self).work_left(course).first_step())
-    and if @work_left(course).seconds() > 0 {
-      job.outcome is :running
-    } else {
-      job.outcome is :done and is_parked(self, course.target)
-    }
-
-  step = @work_left(course).first_step()
-  if step is some(next) and @ramp is none and @switch.seconds_to_settle() is none {
-    @begin(next, course) catch _ { panic("an accepted job's steps are never refused") }
-  }
-
-  prove every each: Step {
-    @work_left(course).seconds_in(each) == (old self).work_left(course).seconds_in(each)
-  }
-
-  @job = Job { start, course, outcome: if step is none { :done } else { :running }, step }
-}
-
-// A job gives the commands that an engineer would, so it goes through the same interlocks.
-fn Supply.begin(edit self, step: Step, course: Course) fails Refusal {
-  match step {
-    :matching => @start_ramp(Course { target: @magnet })
-    :warming => @heater_on()
-    :ramping => @start_ramp(course)
-    :cooling => @heater_off()
-    :parking => @start_ramp(Course { target: 0 })
-  }
-}
-
-fn Supply.end_job(edit self, outcome: Outcome) {
-  require outcome is :held | :quenched | :restarted
-
-  if @running_job() is some(job) { @job = Job { ..job, outcome } }
-}
-
-// ## The cryostat
-
-pub fn Supply.fill(edit self) {
-  claim self == Supply { ..old self, helium: 1_000 }
-
-  @helium = cryostat.capacity
-}
-
-// Sets the level for a drill. A ramp or a job that's running was promised the helium to finish, so
-// that can't be taken away.
-pub fn Supply.set_helium(edit self, level: Level) fails Refusal {
-  claim self == if succeeds { Supply { ..old self, helium: level } } else { old self }
-
-  // It can always add helium, as FILL does, and can take any amount while nothing is running.
-  claim if level >= old @helium or (old @ramp is none and not (old self).is_busy()) { succeeds }
-
-  if @helium_to_finish() is some(needed) and level - needed < cryostat.reserve {
-    fail Refusal.helium_in_use
-  }
-
-  @helium = level
-}
-
-// What the running job or ramp has yet to boil, if there is one.
-fn Supply.helium_to_finish(self) -> Litres? {
-  if @running_job() is some(job) { return @work_left(job.course).helium() }
-  running = try @ramp
-  helium_for(running.course, @output, @switch)
 }
 
 fn Supply.load(self) -> Load {
   heater_is_on = @switch.is_heated()
   if @ramp is not none { return cryostat.load_of_ramp(heater_is_on) }
   cryostat.load_at_rest(@output, heater_is_on)
-}
-
-// ## Quenches
-
-// The emergency button, which quenches the magnet on purpose.
-pub fn Supply.press_quench_button(edit self, now: Moment) fails Refusal {
-  claim succeeds == (old @magnet > 0)
-  claim if succeeds { has_recorded(self, old @magnet) } else { self == old self }
-
-  if @magnet == 0 { fail Refusal.no_current }
-  @quench(:button, now)
-}
-
-// Acknowledges a quench. Its record is kept until the next one.
-pub fn Supply.reset(edit self) {
-  claim self == Supply { ..old self, is_tripped: false }
-
-  @is_tripped = false
 }
 
 fn Supply.quench(edit self, cause: Cause, now: Moment) {
