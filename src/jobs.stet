@@ -1,5 +1,5 @@
 // A job takes the magnet to a new current and leaves it on its own. This has its record and
-// the work that it has left, and supply.stet runs it.
+// the work that it has left, and supply/job_steps.stet runs it.
 import ./cryostat { Load }
 import ./ramps { Course }
 import ./switch { cooling_seconds, warming_seconds, Switch }
@@ -71,8 +71,10 @@ pub fn Work.is_under_way(self, ramp: Course?) -> Bool {
 
 pub fn Work.seconds(self) -> Size {
   claim never panics
-  claim result <= 1_500_090
   claim (result == 0) == (@first_step() is none)
+
+  // A job is three ramps and two waits at most, so sums of its seconds can't overflow.
+  claim result <= 3 * ramps.max_seconds + warming_seconds + cooling_seconds
 
   @seconds_in(:matching)
     + @seconds_in(:warming)
@@ -83,7 +85,7 @@ pub fn Work.seconds(self) -> Size {
 
 pub fn Work.helium(self) -> Litres {
   claim never panics
-  claim 0 <= result <= 50_000
+  claim 0 <= result <= 50_000  // The longest job would boil less, even at 30 mL a second.
   claim if @first_step() is none { result == 0 }
 
   @helium_in(:matching)

@@ -9,6 +9,8 @@ table Band | low: Current | high: Current | limit: Rate {
   fourth   | 450          | 500           | 0.05
 }
 
+pub const max_seconds = 500_000  // The longest ramp goes all the way at a milliamp a second.
+
 // Where a ramp is going. Without a `max_rate`, it runs at each band's limit.
 pub data Course { target: Current, max_rate: Rate? = none }
 
@@ -62,7 +64,7 @@ pub fn Course.legs(self, from: Current) -> List<Leg> {
 // How long it takes to reach the target.
 pub fn Course.seconds(self, from: Current) -> Size {
   claim (result == 0) == (from == @target)
-  claim result <= 500_000  // That's all the way at a milliamp a second.
+  claim result <= max_seconds
 
   // With no rate of its own, it's as fast as may be. Only its first and last legs are rounded up.
   claim if @max_rate is none { result <= least_seconds(from, @target) + 1 }

@@ -128,7 +128,7 @@ pub fn replay_job(before: Supply, after: Supply, now: Moment) -> Supply? {
     invariant before.running_job() is some(job)
       and has_kept_to_work_left(before, reached, job, elapsed)
 
-    midway = reached.mid_tick(now)
+    midway = reached.after_physics(now)
     next = reached.after_tick(now)
     if not (keeps_the_rules(reached, midway) and keeps_the_rules(midway, next)) { return none }
     reached = next

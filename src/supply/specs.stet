@@ -25,6 +25,11 @@ pub spec fn has_dumped(before: Supply, after: Supply, cause: Cause, now: Moment)
     and has_ended_job(before, after, :quenched)
 }
 
+// Any quench is still on record, and is no more acknowledged than it was.
+spec fn has_kept_any_quench(before: Supply, after: Supply) -> Bool {
+  safety.keeps_the_record(before, after) and (after.is_tripped or not before.is_tripped)
+}
+
 // ## Ramps
 
 // **Finishing.** A ramp never quenches the magnet or dips into the reserve. It takes just the time
@@ -38,15 +43,25 @@ spec fn has_kept_to_plan(before: Supply, after: Supply, course: Course, elapsed:
     and after.ramp == if after.output == course.target { none } else { before.ramp }
 }
 
+// How many seconds after a ramp the coil is sure to stay cold, which is 110 minutes.
+const safe_overrun = 6_600
+
+// A ramp ends with 500 L or more, and then the leads and the heater boil at most 5 and 10 mL a
+// second. That leaves 401 L at `safe_overrun`, in which a cold coil stays cold and can't quench.
+spec fn is_still_cold(supply: Supply, overrun: Int) -> Bool {
+  supply.helium.units >= 500_000 - (5 + 10) * overrun
+    and (overrun > safe_overrun or supply.coil <= 5)
+}
+
 // **Arriving.** A ramp that ended `overrun` seconds ago is still at its target. A heater or leads
-// that are left on can boil the coil bare, but not within 110 minutes, and the record of that
+// that are left on can boil the coil bare, but not within `safe_overrun`, and the record of that
 // quench still shows that the ramp had arrived.
 spec fn has_arrived(before: Supply, after: Supply, course: Course, overrun: Int) -> Bool {
   magnet = if before.switch is :open { course.target } else { before.magnet }
   after.ramp is none
     and after.helium <= before.helium - helium_for(course, before.output, before.switch)
     and if after.is_tripped {
-      overrun > 6_600 and has_recorded(after, magnet)
+      overrun > safe_overrun and has_recorded(after, magnet)
     } else {
       after.output == course.target and after.magnet == magnet
     }
@@ -120,6 +135,12 @@ pub spec fn has_kept_to_work_left(before: Supply, after: Supply, job: Job, elaps
         and is_parked(after, job.course.target)
         and after.helium == before.helium - work.helium()
     }
+}
+
+// What becomes of the latest job, running or not, if it's left alone for this long.
+spec fn has_followed_any_job(before: Supply, after: Supply, seconds: Int) -> Bool {
+  job = before.running_job() else return after.job == before.job
+  has_kept_to_work_left(before, after, job, seconds)
 }
 
 // A running job gets this outcome, in the step that it was in. Any other keeps its record.

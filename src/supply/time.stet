@@ -1,8 +1,11 @@
-// Lets simulated time pass.
+// Lets simulated time pass. `run_physics` is what one second does. `tick` does that and then moves
+// any job on, and `advance` is a number of ticks in a row.
 part of supply
 
+// ## One second
+
 // What one second does to the supply and the magnet, whoever is at the controls.
-fn Supply.simulate_second(edit self, now: Moment) {
+fn Supply.run_physics(edit self, now: Moment) {
   proved require not @is_busy()
 
   claim @job == old @job
@@ -65,7 +68,7 @@ fn Supply.tick(edit self, now: Moment) {
   claim never panics
 
   // A second of a job is like any other, followed by a command that keeps the rules too.
-  spec midway = (old self).mid_tick(now)
+  spec midway = (old self).after_physics(now)
 
   claim if (old self).is_busy() {
     safety.keeps_the_rules(old self, midway)
@@ -77,25 +80,26 @@ fn Supply.tick(edit self, now: Moment) {
 
   claim if (old self).running_job() is some(job) { has_kept_to_work_left(old self, self, job, 1) }
 
-  job = @running_job() else return @simulate_second(now)
+  job = @running_job() else return @run_physics(now)
 
   // The job is set aside meanwhile, or its own commands would be refused as `busy`.
   @job = none
-  @simulate_second(now)
-  spec step = job.step else :matching
-  prove not @is_tripped and @coil <= 5
-  prove @helium == old @helium - (old self).work_left(job.course).load_in(step).boil_off()
+  @run_physics(now)
 
-  proof jobs.work_counts_down(
-    (old self).work_left(job.course),
-    @work_left(job.course),
-    old @ramp?.course,
-    step,
-  )
+  // That was one second of the job's step. A job that's running is always in one.
+  prove not @is_tripped and @coil <= 5
+  if job.step is some(step) {
+    spec work = (old self).work_left(job.course)
+    prove @helium == old @helium - work.load_in(step).boil_off()
+    proof jobs.work_counts_down(work, @work_left(job.course), old @ramp?.course, step)
+  }
+
   @carry_on(job.start, job.course)
 }
 
-// Lets simulated time pass. `now` is the real time, for the record of any quench.
+// ## Many seconds
+
+// `now` is the real time, for the record of any quench.
 pub fn Supply.advance(edit self, seconds: Size, now: Moment) {
   claim never panics
   claim safety.is_safe(old self, self, now)
@@ -107,77 +111,74 @@ pub fn Supply.advance(edit self, seconds: Size, now: Moment) {
 
   claim has_kept_to_limits(old self, self, min(seconds, moving))
 
-  // A long stretch is just its seconds in turn, so no burst of speed can hide inside one.
+  // **Ticks.** A long stretch is just its seconds in turn, so no burst of speed can hide in one.
   claim self == (old self).after_ticks(seconds, now)
 
-  // Left alone, a job does just the work that it had left. One that has ended never resumes.
-  claim if (old self).running_job() is some(job) {
-    has_kept_to_work_left(old self, self, job, seconds)
-  } else {
-    @job == old @job
-  }
+  // **Jobs.** Left alone, a job does just the work that it had left. An ended one never resumes.
+  claim has_followed_any_job(old self, self, seconds)
 
   // The next three are for time with no job, since a job goes on to its next step. The claims on
-  // `tick` and `simulate_second` say as much of each of its seconds.
+  // `tick` and `run_physics` say as much of each of its seconds.
 
-  // Left alone, a ramp keeps to its plan, neither early nor late, and then stays at its target.
+  // **Ramps.** Left alone, a ramp keeps to its plan, and then stays at its target.
   claim if is_manual { has_run_its_course(old self, self, seconds) }
 
-  // However long it's left, a disconnected magnet keeps its current or records its loss.
+  // **Persistence.** A disconnected magnet keeps its current or records its loss.
   claim if is_manual and old @switch is :closed {
     @magnet == old @magnet or has_recorded(self, old @magnet)
   }
 
-  // The switch settles in just the time that it had left.
+  // **Settling.** The switch settles in just the time that it had left.
   claim if is_manual {
     has_quenched(old self, self) or has_counted_down(old @switch, @switch, seconds)
   }
 
-  // Time never erases a quench's record, or acknowledges it.
-  claim safety.keeps_the_record(old self, self) and (@is_tripped or not old @is_tripped)
+  // **Records.** Time never erases a quench's record, or acknowledges it.
+  claim has_kept_any_quench(old self, self)
 
   for elapsed in 0..seconds {
-    invariant self == (old self).after_ticks(elapsed, now)
-    invariant has_kept_to_limits(old self, self, min(elapsed, moving))
-    invariant if (old self).running_job() is some(job) {
-      has_kept_to_work_left(old self, self, job, elapsed)
-    } else {
-      @job == old @job
+    // These seven carry the claims of the same names through the seconds so far.
+    invariant has_kept_to_limits(old self, self, min(elapsed, moving))      // Speed
+    invariant self == (old self).after_ticks(elapsed, now)                  // Ticks
+    invariant has_followed_any_job(old self, self, elapsed)                 // Jobs
+    invariant if is_manual { has_run_its_course(old self, self, elapsed) }  // Ramps
+    invariant if is_manual and old @switch is :closed {                     // Persistence
+      @switch is :closed and (@magnet == old @magnet or has_recorded(self, old @magnet))
     }
 
+    invariant if is_manual {  // Settling
+      has_quenched(old self, self) or has_counted_down(old @switch, @switch, elapsed)
+    }
+
+    invariant has_kept_any_quench(old self, self)  // Records
+
+    // `is_safe` replays a job only as far as its last second, so it needs to know that the job was
+    // done by then.
     invariant if (old self).running_job() is some(job) and elapsed >= moving {
       has_kept_to_work_left(old self, (old self).after_ticks(moving, now), job, moving)
     }
 
-    invariant if is_manual { has_run_its_course(old self, self, elapsed) }
-    invariant if is_manual {
-      has_quenched(old self, self) or has_counted_down(old @switch, @switch, elapsed)
-    }
-
-    invariant safety.keeps_the_record(old self, self) and (@is_tripped or not old @is_tripped)
-    invariant if is_manual and old @switch is :closed {
-      @switch is :closed and (@magnet == old @magnet or has_recorded(self, old @magnet))
-    }
-
-    invariant if is_manual and old @ramp is some(running) and not @is_tripped {
-      overrun = max(elapsed - running.course.seconds(old @output), 0)
-      @switch == old @switch
-        and @helium.units >= 500_000 - 15 * overrun
-        and (overrun > 6_600 or @coil <= 5)
+    // For the claim on ramps, this is why no quench comes soon after one has arrived.
+    invariant if is_manual and old @ramp is not none and not @is_tripped {
+      @switch == old @switch and is_still_cold(self, max(elapsed - ramp_left, 0))
     }
 
     @tick(now)
   }
 }
 
-// The supply partway through a tick, when the second has passed but a job hasn't yet acted on it.
-pub fn Supply.mid_tick(self, now: Moment) -> Supply {
+// ## Looking ahead
+
+// Claims can't call a method that edits, and `safety.replay_job` mustn't change what it judges. So
+// each of the three above has a form that returns the supply as it would be afterward.
+
+// The second has passed, but a job hasn't yet acted on it.
+pub fn Supply.after_physics(self, now: Moment) -> Supply {
   var next = Supply { ..self, job: none }
-  next.simulate_second(now)
+  next.run_physics(now)
   next
 }
 
-// Claims can't call `tick`, since it edits.
 pub fn Supply.after_tick(self, now: Moment) -> Supply {
   var next = self
   next.tick(now)
