@@ -11,7 +11,7 @@ import ./supply { Supply }
 const retry_delay = 500ms
 const on_doubt = tasks.Notify.new()
 
-pub shared port Doubts = Tally { raise, count, settle, is_in_doubt }
+pub shared port Doubts = Tally { raise, count_raised, settle, is_in_doubt }
 
 // How many saves have had an unknown outcome, and how many of those have been settled. A flag
 // wouldn't do, since a save that succeeds may return after a later one has failed.
@@ -24,8 +24,9 @@ fn Tally.raise(edit self) {
   on_doubt.wake_all()
 }
 
-fn Tally.count(self) -> Int { @raised }
+fn Tally.count_raised(self) -> Int { @raised }
 
+// Settles the doubts that had been raised when `count_raised` returned this count.
 fn Tally.settle(edit self, count: Int) { @settled = max(@settled, count) }
 
 fn Tally.is_in_doubt(self) -> Bool { @settled < @raised }
@@ -42,7 +43,7 @@ unique type Attempt {} cleanup Doubts.raise()
 
 // Calls `save`, which makes one change to the store, and takes note of how that ends.
 pub fn track<T: Owned, E>(save: fn() -> T fails E | error.Error) -> T fails E | error.Error {
-  earlier = Doubts.count()
+  earlier = Doubts.count_raised()
   attempt = Attempt {}
   saved = save() catch e {
     if e is not error.Error(failure) or failure.had_no_effect() { attempt.cancel_cleanup() }

@@ -116,7 +116,7 @@ pub fn replay_job(before: Supply, after: Supply, now: Moment) -> Supply? {
   claim if left <= 0 { result == before }
   claim if 0 < left <= before.job_seconds_left() {
     end = before.after_ticks(left, now)
-    result == if is_same_but_for_the_coil(end, after) { end } else { none }
+    result == if is_at_the_same_point(end, after) { end } else { none }
   }
 
   seconds = job_seconds_between(before, after)
@@ -134,7 +134,7 @@ pub fn replay_job(before: Supply, after: Supply, now: Moment) -> Supply? {
     reached = next
   }
 
-  if is_same_but_for_the_coil(reached, after) { reached } else { none }
+  if is_at_the_same_point(reached, after) { reached } else { none }
 }
 
 // A change that holds, quenches or restarts a job takes none of its time.
@@ -143,8 +143,9 @@ fn job_seconds_between(before: Supply, after: Supply) -> Int {
   if is_left_alone { before.job_seconds_left() - after.job_seconds_left() } else { 0 }
 }
 
-// Once a job is done, the coil goes on cooling, and nothing else changes.
-fn is_same_but_for_the_coil(one: Supply, other: Supply) -> Bool {
+// Whether two supplies have got as far in the same job. This leaves out the coil, which goes on
+// cooling once a job is done, and `last_quench` and `is_tripped`, which rule 6 goes on to judge.
+fn is_at_the_same_point(one: Supply, other: Supply) -> Bool {
   (one.output, one.magnet, one.switch, one.ramp, one.helium, one.job)
     == (other.output, other.magnet, other.switch, other.ramp, other.helium, other.job)
 }
