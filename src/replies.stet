@@ -64,7 +64,7 @@ fn job_progress(supply: Supply) -> Text {
 
 // Describes a ramp from where the supply is now, and says why it would be refused.
 pub fn ramp_plan(supply: Supply, course: Course) -> Text {
-  "OK {describe_ramp(supply, course)} {foretell(supply.ramp_refusal(course))}"
+  "OK {describe_ramp(supply, course)} refusal={supply.ramp_refusal(course)?.word else "none"}"
 }
 
 pub fn ramp_started(supply: Supply, course: Course) -> Text { "OK {describe_ramp(supply, course)}" }
@@ -78,7 +78,7 @@ fn describe_ramp(supply: Supply, course: Course) -> Text {
 
 // Describes a job from where the supply is now, and says why it would be refused.
 pub fn job_quote(supply: Supply, course: Course) -> Text {
-  "OK {describe_quote(supply.quote(course))} {foretell(supply.job_refusal(course))}"
+  "OK {describe_quote(supply.quote(course))} refusal={supply.job_refusal(course)?.word else "none"}"
 }
 
 pub fn job_started(quote: Work) -> Text { "OK {describe_quote(quote)}" }
@@ -114,6 +114,3 @@ fn describe_quench(quench: Quench) -> Text {
 }
 
 pub fn refusal(reason: Refusal) -> Text { "ERR {reason.word} {reason.explanation}" }
-
-// The refusal that a command would get.
-fn foretell(reason: Refusal?) -> Text { "refusal={reason?.word else "none"}" }
